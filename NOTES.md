@@ -1,0 +1,22 @@
+# Notes
+
+## Open questions about the spec
+- **What does the waiting limit measure?** Here it's the time since a task arrived or last ran, and
+  a task that has passed it gets one turn. If it were the time since arrival, every old report
+  would run to its end, and a busy server would become first come, first served.
+- **What's the index of a task that's longer than any of its kind so far, or of a new kind?** The
+  histogram says nothing about it. Here it's 1 / (service + 1), which guesses that the task needs
+  about as much again as it has had. An index of 0 would keep a new kind from being tried.
+- **How soon must a finished task count?** Here it's in the histogram at once, and a kind's table
+  is rebuilt whenever its histogram has grown by a sixteenth. That's after each of its first 17
+  tasks, and less often later, so that a dispatch stays cheap on a long queue.
+
+## Rules that must always hold
+1. The ready task with the highest index runs, unless some task has passed the waiting limit. Then
+   the one that has waited longest runs.
+2. No decision depends on how much work a task really has left.
+3. Indexes are compared exactly, however large their integers are.
+4. A table gives the true Gittins index of its histogram, at every amount of service.
+5. Every finished task is counted once, under its own kind, at the size that it had.
+6. No task is lost or starved, and the server never idles while one is ready.
+7. The comparison is fair: both policies get the same jobs and turns, and waits are measured alike.
