@@ -3,6 +3,11 @@
 
 pub module
 
+import ./src/histogram
 import ./src/index
 
 pub type Index = index.Index
+
+pub type Histogram = histogram.Histogram
+pub type Bin = histogram.Bin
+pub type TooMuchWork = histogram.TooMuchWork

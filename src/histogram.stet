@@ -1,0 +1,53 @@
+// The sizes of one kind's finished tasks.
+
+// `count` tasks each took `size` ticks.
+pub data Bin { size: Int, count: Int }
+
+// Each size has its own bin, so nothing is rounded, and a huge size costs no more than a small one.
+pub type Histogram {
+  counts: Map<Int, Int>,
+  pub readonly task_count: Int,
+  pub readonly total_work: Int,
+}
+  claim every size, count in @counts { size >= 1 and count >= 1 }
+  claim @task_count == @counts.values().sum()
+  claim @total_work == @counts.entry_list().sum(entry => entry.key * entry.value)
+
+// A histogram's sizes have to add up to an Int, since an index's work can be their whole sum.
+pub data TooMuchWork {}
+
+TooMuchWork is Shown {
+  fn text(self) -> Text {
+    "the histogram's sizes would add up to more than an Int holds"
+  }
+}
+
+pub fn Histogram.new() -> Histogram {
+  claim every size: Int { result.count(size) == 0 }
+  claim result.task_count == 0 and result.total_work == 0
+
+  Histogram { counts: Map(), task_count: 0, total_work: 0 }
+}
+
+// Counts a task that finished after `size` ticks of service.
+pub fn Histogram.add(edit self, size: Int) fails TooMuchWork {
+  require size >= 1
+  claim fails == (old @total_work + size > Int.max_value())
+  claim if fails { identical(self, old self) }
+  claim if succeeds { @count(size) == (old self).count(size) + 1 }
+  claim every other: Int { other == size or @count(other) == (old self).count(other) }
+
+  @total_work = @total_work.checked_add(size) else fail TooMuchWork {}
+  @task_count += 1
+  @counts.get_or_insert(size, 0) += 1
+}
+
+// Returns how many tasks took exactly `size` ticks.
+pub fn Histogram.count(self, size: Int) -> Int { @counts.get(size) else 0 }
+
+// Returns the bins that aren't empty, from the smallest size to the largest.
+pub fn Histogram.bins(self) -> List<Bin> {
+  var bins = @counts.map((size, count) => Bin { size, count })
+  bins.sort_by_int(bin => bin.size)
+  bins
+}
