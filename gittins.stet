@@ -5,8 +5,10 @@ pub module
 
 import ./src/histogram
 import ./src/index
+import ./src/index_table
 
 pub type Index = index.Index
+pub type IndexTable = index_table.IndexTable
 
 pub type Histogram = histogram.Histogram
 pub type Bin = histogram.Bin
