@@ -1,0 +1,112 @@
+// The ready tasks, in the order that they began to wait.
+//
+// A task joins at the back, and leaves a gap when it's taken. A tournament tree over the positions
+// holds the highest index. Its ties go to the left, and so to the longer waiter.
+
+import ./index { Index }
+
+const min_capacity = 8
+
+// This is all that's known about a task. Its size isn't, so no decision can depend on that.
+pub data Task { id: Int, kind_number: Int, service: Int, ready_since: Int }
+
+// The winner of a part of the tree.
+type Node { index: Index, position: Int }
+
+// It loses to every task, since a task always has some chance of finishing.
+const gap = Node { index: Index(0, 1), position: -1 }
+
+// The root is `tree[1]`, node n has the children 2n and 2n + 1, and the second half of the tree has
+// a leaf for each position. `front` is the first position that isn't a gap.
+pub type Line { tasks: List<Task>, tree: List<Node>, front: Int, pub readonly size: Size }
+
+pub fn Line.new() -> Line {
+  Line { tasks: [], tree: List.filled(2 * min_capacity, gap), front: 0, size: 0 }
+}
+
+pub fn Line.join(edit self, task: Task, index: Index) {
+  require index.finishes > 0
+
+  if @tasks.size == @capacity() { @close_gaps() }
+  newcomer = Node { index, position: @tasks.size }
+  @tasks.push(task)
+  @size += 1
+
+  // It's behind everyone, so it only climbs past those that it beats outright.
+  var node = @capacity() + newcomer.position
+  while node >= 1 and index.beats(@tree[node].index) {
+    @tree[node] = newcomer
+    node /= 2
+  }
+}
+
+pub fn Line.longest_waiter(self) -> Task? { @tasks.get(@front) }
+
+pub fn Line.take_longest_waiter(edit self) -> Task {
+  require @size > 0
+
+  @take_at(@front)
+}
+
+pub fn Line.take_highest(edit self) -> Task {
+  require @size > 0
+
+  @take_at(@tree[1].position)
+}
+
+// Gives each task of one kind the index for its service. Nobody's place in the line changes.
+pub fn Line.reindex(edit self, kind_number: Int, index_at: fn(Int) -> Index) {
+  for position in @front..@tasks.size {
+    task = @tasks[position]
+    if task.kind_number == kind_number and not @is_gap(position) {
+      @set_leaf(position, Node { index: index_at(task.service), position })
+    }
+  }
+}
+
+fn Line.capacity(self) -> Int { @tree.size / 2 }
+
+fn Line.is_gap(self, position: Int) -> Bool { @tree[@capacity() + position].position < 0 }
+
+fn Line.take_at(edit self, position: Int) -> Task {
+  @set_leaf(position, gap)
+  @size -= 1
+  while @front < @tasks.size and @is_gap(@front) { @front += 1 }
+  @tasks[position]
+}
+
+// Changes a leaf, and replays its matches up to one that another task wins both before and after.
+fn Line.set_leaf(edit self, position: Int, leaf: Node) {
+  var node = @capacity() + position
+  @tree[node] = leaf
+  while node > 1 {
+    node /= 2
+    won = winner(@tree[2 * node], @tree[2 * node + 1])
+    if won.position != position and won.position == @tree[node].position { break }
+    @tree[node] = won
+  }
+}
+
+fn winner(left: Node, right: Node) -> Node {
+  if right.index.beats(left.index) { right } else { left }
+}
+
+// Moves the tasks up to the front, and resizes the tree so that at least half of it is free. The
+// joins that fill that half pay for the next call.
+fn Line.close_gaps(edit self) {
+  var capacity = min_capacity
+  while capacity < 2 * @size { capacity *= 2 }
+
+  var tree = List.filled(2 * capacity, gap), kept = 0
+  for position in @front..@tasks.size {
+    if @is_gap(position) { continue }
+    tree[capacity + kept] = Node { index: @tree[@capacity() + position].index, position: kept }
+    @tasks[kept] = @tasks[position]
+    kept += 1
+  }
+
+  for node in reverse 1..capacity { tree[node] = winner(tree[2 * node], tree[2 * node + 1]) }
+  @tasks.truncate(kept)
+  @tree = tree
+  @front = 0
+}
