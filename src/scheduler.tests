@@ -1,0 +1,107 @@
+type Request = check | report
+
+// Runs one task alone, from `start`, so that the scheduler learns its size.
+fn teach(edit scheduler: Scheduler<Request>, kind: Request, start: Ticks, size: Int) {
+  _ = scheduler.submit(kind, start)
+  _ = scheduler.dispatch(start)
+  scheduler.finish(start + size)
+}
+
+// By time 100, it has seen a check take 2 ticks and a report take 50.
+fn taught(waiting_limit: Ticks) -> Scheduler<Request> {
+  var scheduler = Scheduler<Request>.new(waiting_limit)
+  teach(edit scheduler, :check, 0, 2)
+  teach(edit scheduler, :report, 2, 50)
+  scheduler
+}
+
+test "a new check preempts a report, unless the report is nearly done" {
+  var scheduler = taught(1000)
+  report = scheduler.submit(:report, 100)
+  expect scheduler.dispatch(100) == report
+  first_check = scheduler.submit(:check, 105)
+  scheduler.preempt(110)
+  expect scheduler.dispatch(110) == first_check
+  scheduler.finish(112)
+  expect scheduler.dispatch(112) == report
+  scheduler.preempt(151)
+  _ = scheduler.submit(:check, 151)
+  expect scheduler.dispatch(151) == report
+}
+
+test "a task goes first once it has passed the limit, and not when it has only reached it" {
+  var scheduler = taught(10)
+  report = scheduler.submit(:report, 100)
+  check = scheduler.submit(:check, 110)
+  expect scheduler.dispatch(110) == check
+  scheduler.preempt(111)
+  expect scheduler.dispatch(111) == report
+
+  // Its turn starts its wait over.
+  scheduler.preempt(112)
+  expect scheduler.dispatch(112) == check
+}
+
+test "of several that have passed the limit, the longest waiter goes first" {
+  var scheduler = taught(10)
+  report = scheduler.submit(:report, 100)
+  _ = scheduler.submit(:check, 101)
+  expect scheduler.dispatch(200) == report
+}
+
+test "what's learned applies to tasks that are already waiting" {
+  var scheduler = Scheduler<Request>.new(1000)
+  first_report = scheduler.submit(:report, 0)
+  _ = scheduler.submit(:report, 0)
+  check = scheduler.submit(:check, 0)
+  expect scheduler.dispatch(0) == first_report
+  scheduler.finish(50)
+  expect scheduler.dispatch(50) == check
+}
+
+test "a table is rebuilt after each of the first 17 tasks, and then at each sixteenth more" {
+  var scheduler = Scheduler<Request>.new(1000), rebuilt_at = List<Int>()
+  for count in 1..=40 {
+    teach(edit scheduler, :check, 2 * count, 2)
+    expect scheduler.histogram(:check).count(2) == count
+    if scheduler.index(:check, 0).finishes == count { rebuilt_at.push(count) }
+  }
+
+  expect rebuilt_at == List.filled_by(17, at => at + 1) + [19, 21, 23, 25, 27, 29, 31, 33, 36, 39]
+}
+
+test "a kind that hasn't been seen has an empty histogram and the guessed index" {
+  scheduler = Scheduler<Text>.new(10)
+  expect scheduler.histogram("audit").task_count == 0
+  expect scheduler.index("audit", 4).ties(Index(1, 5))
+}
+
+test "a task that finishes within a tick counts as one tick" {
+  var scheduler = Scheduler<Request>.new(10)
+  teach(edit scheduler, :check, 5, 0)
+  expect scheduler.histogram(:check).count(1) == 1
+}
+
+test "a task can take the whole clock" {
+  var scheduler = Scheduler<Request>.new(max_ticks)
+  teach(edit scheduler, :report, 0, max_ticks)
+  teach(edit scheduler, :report, max_ticks, 0)
+  expect scheduler.index(:report, 1).ties(Index(1, max_ticks - 1))
+  expect scheduler.index(:report, max_ticks).ties(Index(1, max_ticks + 1))
+}
+
+test "calls out of order are refused, and the scheduler carries on" {
+  var scheduler = Scheduler<Request>.new(10)
+  expect scheduler.dispatch(5) is none
+  expect scheduler.preempt(9) fails :nothing_running
+  expect scheduler.finish(9) fails :nothing_running
+  expect scheduler.submit(:check, 4) fails :clock_went_back
+  expect scheduler.submit(:check, 5) == 0
+  expect scheduler.dispatch(4) fails :clock_went_back
+  expect scheduler.dispatch(5) == 0
+  expect scheduler.dispatch(9) fails :already_running
+  expect scheduler.preempt(4) fails :clock_went_back
+  expect scheduler.finish(4) fails :clock_went_back
+  scheduler.finish(8)
+  expect scheduler.histogram(:check).count(3) == 1 and scheduler.ready_count() == 0
+}
