@@ -33,3 +33,29 @@ pub fn best_ratio(sizes: [Int], service: Int, stops: [Int]) -> Ratio {
 pub fn plain_index(sizes: [Int], service: Int) -> Ratio {
   best_ratio(sizes, service, List.filled_by(sizes.max() else 0, tick => tick + 1))
 }
+
+pub data PlainTask { id: Int, kind: Int, service: Int, ready_since: Int }
+
+// The scheduler's rules, from SPEC.md and NOTES.md. `ready` is in the order that the tasks began to
+// wait. For each kind, `finished` has all the sizes and `learned` has those that the indexes use.
+pub data PlainScheduler {
+  waiting_limit: Int,
+  ready: List<PlainTask> = [],
+  finished: List<List<Int>> = [[], [], []],
+  learned: List<List<Int>> = [[], [], []],
+}
+
+pub fn PlainScheduler.take_next(edit self, now: Int) -> PlainTask? {
+  if @ready.is_empty() { return none }
+  if @ready.any(task => now - task.ready_since > @waiting_limit) {
+    return @ready.remove(try @ready.find_min_by(task => task.ready_since))
+  }
+
+  ratios = @ready.map(task => best_ratio(@learned[task.kind], task.service, @learned[task.kind]))
+  @ready.remove(try ratios.find_where(ratio => not ratios.any(other => other.exceeds(ratio))))
+}
+
+pub fn PlainScheduler.learn(edit self, kind: Int, size: Int) {
+  @finished[kind].push(max(size, 1))
+  if 16 * @finished[kind].size >= 17 * @learned[kind].size { @learned[kind] = @finished[kind] }
+}

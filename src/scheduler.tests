@@ -1,3 +1,6 @@
+import random
+import ./plain { PlainScheduler, PlainTask }
+
 type Request = check | report
 
 // Runs one task alone, from `start`, so that the scheduler learns its size.
@@ -104,4 +107,44 @@ test "calls out of order are refused, and the scheduler carries on" {
   expect scheduler.finish(4) fails :clock_went_back
   scheduler.finish(8)
   expect scheduler.histogram(:check).count(3) == 1 and scheduler.ready_count() == 0
+}
+
+type Limit = Int where 0 <= it <= 60
+
+test "every decision agrees with the plain rules" (seed: u32, waiting_limit: Limit) {
+  var rng = random.new(seed), now = 0, submitted = 0
+  var scheduler = Scheduler<Int>.new(waiting_limit), model = PlainScheduler { waiting_limit }
+  for _ in 0..150 {
+    chosen = model.take_next(now)
+    expect scheduler.dispatch(now) == chosen?.id
+    start = now
+
+    // Tasks arrive during the turn, and the clock often stands still so that there are ties.
+    for _ in 0..rng.below(if model.ready.size < 10 { 3 } else { 1 }) {
+      now += rng.below(2)
+      kind = rng.below(3)
+      expect scheduler.submit(kind, now) == submitted
+      model.ready.push(PlainTask { id: submitted, kind, service: 0, ready_since: now })
+      submitted += 1
+    }
+
+    now += rng.below(3)
+    task = chosen else continue
+    service = task.service + now - start
+    if rng.below(task.kind + 2) == 0 {
+      scheduler.finish(now)
+      model.learn(task.kind, service)
+    } else {
+      scheduler.preempt(now)
+      model.ready.push(PlainTask { ..task, service, ready_since: now })
+    }
+
+    expect scheduler.ready_count() == model.ready.size
+  }
+
+  for kind, sizes in model.finished {
+    histogram = scheduler.histogram(kind)
+    expect histogram.task_count == sizes.size
+    expect sizes.all(size => histogram.count(size) == sizes.count(other => other == size))
+  }
 }
