@@ -3,10 +3,12 @@
 
 pub module
 
+import ./src/comparison
 import ./src/histogram
 import ./src/index
 import ./src/index_table
 import ./src/scheduler
+import ./src/simulation
 
 pub type Scheduler<Kind: Key + Copy + Owned> = scheduler.Scheduler<Kind>
 pub type Misuse = scheduler.Misuse
@@ -19,3 +21,22 @@ pub type IndexTable = index_table.IndexTable
 pub type Histogram = histogram.Histogram
 pub type Bin = histogram.Bin
 pub type TooMuchWork = histogram.TooMuchWork
+
+pub type Job<Kind: Key + Copy + Owned> = simulation.Job<Kind>
+pub type Length = simulation.Length
+pub type Delay = simulation.Delay
+pub type ClockOverflow = simulation.ClockOverflow
+pub type Comparison<Kind: Key + Copy + Owned> = comparison.Comparison<Kind>
+pub type Outcome<Kind: Key + Copy + Owned> = comparison.Outcome<Kind>
+pub type Waits = comparison.Waits
+
+// Plays the jobs on one simulated server, once under a scheduler that starts out knowing nothing
+// and once under round-robin. In both, a task keeps the server for `turn` ticks or until it's done.
+// The jobs can be in any order.
+pub fn compare<Kind: Key + Copy + Owned>(
+  jobs: [Job<Kind>],
+  waiting_limit: Ticks,
+  turn: Length = 1,
+) -> Comparison<Kind> fails ClockOverflow {
+  comparison.compare(jobs, waiting_limit, turn)
+}

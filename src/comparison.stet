@@ -1,0 +1,89 @@
+// Plays the same jobs under the scheduler and under round-robin, and sums up their waits.
+
+import unicode
+import ./policy { Gittins, RoundRobin }
+import ./scheduler { Scheduler, Ticks }
+import ./simulation { ClockOverflow, Delay, Job, Length, play }
+
+// The delays of a group of jobs. Many waits overlap, so their total may not fit in an Int.
+pub data Waits { job_count: Int = 0, total: i128 = 0, longest_pause: Int = 0 }
+
+// `delays` is in the order of the jobs.
+pub data Outcome<Kind: Key + Copy + Owned> {
+  delays: List<Delay>,
+  overall: Waits,
+  by_kind: Map<Kind, Waits>,
+}
+
+// `learned` is the scheduler as the last job left it, with its histograms and indexes.
+pub data Comparison<Kind: Key + Copy + Owned> {
+  gittins: Outcome<Kind>,
+  round_robin: Outcome<Kind>,
+  learned: Scheduler<Kind>,
+}
+
+pub fn compare<Kind: Key + Copy + Owned>(
+  jobs: [Job<Kind>],
+  waiting_limit: Ticks,
+  turn: Length,
+) -> Comparison<Kind> fails ClockOverflow {
+  var gittins = Gittins { scheduler: Scheduler<Kind>.new(waiting_limit) }
+  var round_robin = RoundRobin<Kind> {}
+  gittins_delays = play(edit gittins, jobs, turn)
+  round_robin_delays = play(edit round_robin, jobs, turn)
+  Comparison {
+    gittins: outcome_of(jobs, gittins_delays),
+    round_robin: outcome_of(jobs, round_robin_delays),
+    learned: take gittins.scheduler,
+  }
+}
+
+// Returns the mean wait in ticks, or none if there are no jobs.
+pub fn Waits.mean(self) -> F64? {
+  if @job_count == 0 { none } else { F64(@total) / F64(@job_count) }
+}
+
+// Returns a table for people to read, with a row for each kind and one for all the jobs.
+pub fn Comparison.report<Kind: Key + Copy + Owned>(self, name_of: fn(Kind) -> Text) -> Text {
+  var rows: List<List<Text>> = [
+    ["", "", "mean wait", "", "longest pause"],
+    ["kind", "jobs", "Gittins", "round-robin", "Gittins", "round-robin"],
+  ]
+
+  for kind, waits in @gittins.by_kind {
+    rows.push(row(name_of(kind), waits, @round_robin.by_kind[kind]))
+  }
+
+  rows.push(row("all", @gittins.overall, @round_robin.overall))
+  unicode.format_table(rows, [:left, :right, :right, :right, :right, :right])
+}
+
+fn row(name: Str, gittins: Waits, round_robin: Waits) -> List<Text> {
+  [
+    name,
+    gittins.job_count.with_commas(),
+    gittins.mean()?.to_fixed(1) else "-",
+    round_robin.mean()?.to_fixed(1) else "-",
+    gittins.longest_pause.with_commas(),
+    round_robin.longest_pause.with_commas(),
+  ]
+}
+
+fn outcome_of<Kind: Key + Copy + Owned>(
+  jobs: [Job<Kind>],
+  take delays: List<Delay>,
+) -> Outcome<Kind> {
+  var overall = Waits {}, by_kind = Map<Kind, Waits>()
+  for at, delay in delays {
+    overall.add(delay)
+    by_kind.get_or_insert(jobs[at].kind, Waits {}).add(delay)
+  }
+
+  Outcome { delays, overall, by_kind }
+}
+
+fn Waits.add(edit self, delay: Delay) {
+  @job_count += 1
+  @total += delay.wait
+  @longest_pause = max(@longest_pause, delay.longest_pause)
+}
