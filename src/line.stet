@@ -10,26 +10,39 @@ const min_capacity = 8
 // This is all that's known about a task. Its size isn't, so no decision can depend on that.
 pub data Task { id: Int, kind_number: Int, service: Int, ready_since: Int }
 
+// The places of one kind are linked from back to front, so that `reindex` can skip the other kinds.
+// A link can lead to a gap, and one that's before the line's front ends the chain.
+type Place { task: Task, previous_of_kind: Int }
+
+const no_position = -1
+
 // The winner of a part of the tree.
 type Node { index: Index, position: Int }
 
 // It loses to every task, since a task always has some chance of finishing.
-const gap = Node { index: Index(0, 1), position: -1 }
+const gap = Node { index: Index(0, 1), position: no_position }
 
 // The root is `tree[1]`, node n has the children 2n and 2n + 1, and the second half of the tree has
 // a leaf for each position. `front` is the first position that isn't a gap.
-pub type Line { tasks: List<Task>, tree: List<Node>, front: Int, pub readonly size: Size }
+pub type Line {
+  places: List<Place>,
+  last_of_kind: List<Int>,
+  tree: List<Node>,
+  front: Int,
+  pub readonly size: Size,
+}
 
 pub fn Line.new() -> Line {
-  Line { tasks: [], tree: List.filled(2 * min_capacity, gap), front: 0, size: 0 }
+  Line { places: [], last_of_kind: [], tree: List.filled(2 * min_capacity, gap), front: 0, size: 0 }
 }
 
 pub fn Line.join(edit self, task: Task, index: Index) {
   require index.finishes > 0
 
-  if @tasks.size == @capacity() { @close_gaps() }
-  newcomer = Node { index, position: @tasks.size }
-  @tasks.push(task)
+  if @places.size == @capacity() { @close_gaps() }
+  newcomer = Node { index, position: @places.size }
+  @last_of_kind.grow_to(task.kind_number + 1, no_position)
+  @places.push(@linked(task, newcomer.position))
   @size += 1
 
   // It's behind everyone, so it only climbs past those that it beats outright.
@@ -40,7 +53,7 @@ pub fn Line.join(edit self, task: Task, index: Index) {
   }
 }
 
-pub fn Line.longest_waiter(self) -> Task? { @tasks.get(@front) }
+pub fn Line.longest_waiter(self) -> Task? { @places.get(@front)?.task }
 
 pub fn Line.take_longest_waiter(edit self) -> Task {
   require @size > 0
@@ -56,11 +69,14 @@ pub fn Line.take_highest(edit self) -> Task {
 
 // Gives each task of one kind the index for its service. Nobody's place in the line changes.
 pub fn Line.reindex(edit self, kind_number: Int, index_at: fn(Int) -> Index) {
-  for position in @front..@tasks.size {
-    task = @tasks[position]
-    if task.kind_number == kind_number and not @is_gap(position) {
-      @set_leaf(position, Node { index: index_at(task.service), position })
+  var position = @last_of_kind.get(kind_number) else return
+  while position >= @front {
+    place = @places[position]
+    if not @is_gap(position) {
+      @set_leaf(position, Node { index: index_at(place.task.service), position })
     }
+
+    position = place.previous_of_kind
   }
 }
 
@@ -68,11 +84,16 @@ fn Line.capacity(self) -> Int { @tree.size / 2 }
 
 fn Line.is_gap(self, position: Int) -> Bool { @tree[@capacity() + position].position < 0 }
 
+// Makes `position` the last of the task's kind, and returns the place to put there.
+fn Line.linked(edit self, task: Task, position: Int) -> Place {
+  Place { task, previous_of_kind: replace(edit @last_of_kind[task.kind_number], position) }
+}
+
 fn Line.take_at(edit self, position: Int) -> Task {
   @set_leaf(position, gap)
   @size -= 1
-  while @front < @tasks.size and @is_gap(@front) { @front += 1 }
-  @tasks[position]
+  while @front < @places.size and @is_gap(@front) { @front += 1 }
+  @places[position].task
 }
 
 // Changes a leaf, and replays its matches up to one that another task wins both before and after.
@@ -97,16 +118,17 @@ fn Line.close_gaps(edit self) {
   var capacity = min_capacity
   while capacity < 2 * @size { capacity *= 2 }
 
+  for place in @places { @last_of_kind[place.task.kind_number] = no_position }
   var tree = List.filled(2 * capacity, gap), kept = 0
-  for position in @front..@tasks.size {
+  for position in @front..@places.size {
     if @is_gap(position) { continue }
     tree[capacity + kept] = Node { index: @tree[@capacity() + position].index, position: kept }
-    @tasks[kept] = @tasks[position]
+    @places[kept] = @linked(@places[position].task, kept)
     kept += 1
   }
 
   for node in reverse 1..capacity { tree[node] = winner(tree[2 * node], tree[2 * node + 1]) }
-  @tasks.truncate(kept)
+  @places.truncate(kept)
   @tree = tree
   @front = 0
 }
