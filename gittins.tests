@@ -47,3 +47,11 @@ test "waits can add up to more than an Int holds" {
   expect results.gittins.overall.total == i128(size) * 105
   expect results.round_robin.overall.mean() == F64(7 * size)
 }
+
+test "each failure says what went wrong" {
+  expect "{Misuse.clock_went_back}" == "the time is earlier than in an earlier call"
+  expect "{Misuse.already_running}" == "the running task has to be preempted or finished first"
+  expect "{Misuse.nothing_running}" == "no task is running"
+  expect "{TooMuchWork {}}" == "the histogram's sizes would add up to more than an Int holds"
+  expect "{ClockOverflow {}}" == "the jobs wouldn't all be done by tick 4611686018427387903"
+}

@@ -59,6 +59,9 @@ pub fn Scheduler.new(waiting_limit: Ticks) -> Scheduler<Kind> {
 
 // Adds a ready task, and returns its id. Ids count up from 0.
 pub fn Scheduler.submit(edit self, kind: Kind, now: Ticks) -> Int fails Misuse {
+  claim fails == (now < old @latest)
+  claim if fails { identical(self, old self) }
+
   @move_clock(now)
   kind_number = @kind_numbers.get_or_insert(kind, @records.size)
   if kind_number == @records.size { @records.push(Record.new()) }
@@ -71,6 +74,19 @@ pub fn Scheduler.submit(edit self, kind: Kind, now: Ticks) -> Int fails Misuse {
 // Starts a turn, and returns the id of the task that should run, or none if no task is ready. End
 // the turn with `preempt` or `finish`.
 pub fn Scheduler.dispatch(edit self, now: Ticks) -> Int? fails Misuse {
+  claim fails == (old @running is not none or now < old @latest)
+  claim if fails { identical(self, old self) }
+
+  // The server doesn't idle while there's a task at the front of the line, and that task runs if
+  // it has passed the limit.
+  claim if succeeds and (old @line).longest_waiter() is some(first) {
+    result is some(id) and if now > first.ready_since + @waiting_limit { id == first.id }
+  }
+
+  claim if succeeds and result is some(id) {
+    @running is some(turn) and turn.task.id == id and turn.start == now
+  }
+
   if @running is not none { fail Misuse.already_running }
   @move_clock(now)
   longest_waiter = try @line.longest_waiter()
@@ -85,10 +101,34 @@ pub fn Scheduler.dispatch(edit self, now: Ticks) -> Int? fails Misuse {
 }
 
 // Ends the turn of a task that has more to do, which makes it ready again.
-pub fn Scheduler.preempt(edit self, now: Ticks) fails Misuse { @make_ready(@end_turn(now)) }
+pub fn Scheduler.preempt(edit self, now: Ticks) fails Misuse {
+  claim fails == (old @running is none or now < old @latest)
+  claim if fails { identical(self, old self) }
+
+  // Only finished tasks are learned from.
+  claim identical(@records, old @records)
+
+  @make_ready(@end_turn(now))
+}
 
 // Ends the turn of a task that's done, and learns its size from the service that it had.
 pub fn Scheduler.finish(edit self, now: Ticks) fails Misuse {
+  claim fails == (old @running is none or now < old @latest)
+  claim if fails { identical(self, old self) }
+
+  // The task is counted once, at the service that it had, and no other count of any kind changes.
+  claim if succeeds and old @running is some(turn) {
+    @running is none
+      and @records.size == old @records.size
+      and every number, before in old @records {
+        every size: Int {
+          @records[number].histogram.count(size)
+            == before.histogram.count(size)
+              + Int(number == turn.task.kind_number and size == size_at_end(turn, now))
+        }
+      }
+  }
+
   task = @end_turn(now)
   edit record = @records[task.kind_number]
 
@@ -146,3 +186,5 @@ fn Record.new() -> Record {
 fn Record.is_stale(self) -> Bool {
   @histogram.task_count - @learned_count >= @learned_count.ceil_div(relearn_share)
 }
+
+spec fn size_at_end(turn: Turn, now: Int) -> Int { max(turn.task.service + now - turn.start, 1) }
