@@ -1,7 +1,7 @@
 // Times the scheduler on large loads. Each line gives the time for one turn, which is a dispatch
 // and the preempt or finish that ends it, along with its share of submitting and learning.
 
-import gittins { Scheduler, Ticks, max_ticks }
+import gittins { Job, Scheduler, Ticks, max_ticks }
 import random
 
 // `backlog` tasks are always ready, since each one that finishes is replaced. A task needs up to
@@ -39,6 +39,21 @@ fn time_load(load: Load) {
   Console.print("{nanoseconds.to_fixed(0).pad_start(5)} ns a turn: {load.name} ({tasks} tasks)")
 }
 
+// The server is overloaded by a twentieth, so the backlog grows all the way through.
+fn time_comparison(job_count: Size) {
+  var rng = random.new(1)
+  jobs = List.filled_by(job_count, at => {
+    kind = Int(rng.below(10) == 0)
+    Job { kind, arrival: 10 * at, size: 1 + rng.below(if kind == 0 { 10 } else { 110 }) }
+  })
+
+  start = Clock.monotonic()
+  results = gittins.compare(jobs, waiting_limit: 1_000_000)
+  seconds = (Clock.monotonic() - start).float_seconds()
+  Console.print("\n{seconds.to_fixed(1)} s to compare the policies on an overloaded server:")
+  Console.print(results.report(kind => "{kind}").trim_end())
+}
+
 fn main() {
   time_load(Load { name: "10 ready", backlog: 10 })
   time_load(Load { name: "1,000 ready", backlog: 1000 })
@@ -47,4 +62,5 @@ fn main() {
   time_load(Load { name: "10 ready, long tasks", backlog: 10, max_turns: 1000 })
   time_load(Load { name: "10 ready, nearly all sizes differ", backlog: 10, max_turn: 1 << 30 })
   time_load(Load { name: "100,000 ready, 1,000 kinds", backlog: 100_000, kind_count: 1000 })
+  time_comparison(10_000_000)
 }
