@@ -37,7 +37,7 @@ fn index_text(learned: Scheduler<Request>) -> Text {
     var row: List<Text> = ["{service}"]
     for kind in Request.all {
       index = learned.index(kind, service)
-      row.push("{index} = {(F64(index.finishes) / F64(index.work)).to_fixed(3)}")
+      row.push("{index} = {(F64(index.finishes()) / F64(index.work())).to_fixed(3)}")
     }
 
     rows.push(row)

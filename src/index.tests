@@ -7,7 +7,7 @@ test "ratios that are the same as floats are told apart" {
   most = Int.max_value()
   higher = Index(most - 1, most)
   lower = Index(most - 2, most - 1)
-  expect F64(higher.finishes) / F64(higher.work) == F64(lower.finishes) / F64(lower.work)
+  expect F64(higher.finishes()) / F64(higher.work()) == F64(lower.finishes()) / F64(lower.work())
   expect higher.beats(lower) and not lower.beats(higher) and not higher.ties(lower)
 }
 

@@ -35,15 +35,15 @@ pub fn IndexTable.new(histogram: Histogram) -> IndexTable {
 
       // The ratio has dropped, so it may now pay to run on through the next stretch.
       while stretches.last() is some(next) and next.beats(Index(finishes, work)) {
-        finishes += next.finishes
-        work += next.work
+        finishes += next.finishes()
+        work += next.work()
         _ = stretches.pop()
       }
 
       // The row reaches back until the next stretch would win, or another size begins.
       var reach = service - previous_size
       if stretches.last() is some(next) {
-        break_even_work = i128(finishes) * next.work / next.finishes
+        break_even_work = i128(finishes) * next.work() / next.finishes()
         reach = Int(min(i128(reach), (break_even_work - work) / survivors))
       }
 

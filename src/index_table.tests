@@ -10,7 +10,7 @@ fn expect_true_indexes(sizes: [Int]) {
   built = table_of(sizes)
   for service in 0..(sizes.max() else 0) + 2 {
     found = built.at(service)
-    expect plain_index(sizes, service).equals(found.finishes, found.work)
+    expect plain_index(sizes, service).equals(found.finishes(), found.work())
   }
 
   expect built.row_count() <= 2 * Set.of(sizes).size
@@ -63,7 +63,7 @@ test "huge sizes get exact indexes from a small table" (sizes: HugeSizes) {
   for edge in built.rows.map(row => row.start) + plain_sizes {
     for service in max(edge - 1, 0)..=edge + 1 {
       found = built.at(service)
-      expect best_ratio(plain_sizes, service, plain_sizes).equals(found.finishes, found.work)
+      expect best_ratio(plain_sizes, service, plain_sizes).equals(found.finishes(), found.work())
     }
   }
 }

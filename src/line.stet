@@ -50,7 +50,7 @@ pub fn Line.new() -> Line {
 }
 
 pub fn Line.join(edit self, task: Task, index: Index) {
-  require index.finishes > 0
+  require index.finishes() > 0
 
   if @newest is some(displaced) { @enter(displaced.task, displaced.index) }
   @newest = Newest { task, index }

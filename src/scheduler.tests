@@ -67,7 +67,7 @@ test "a table is rebuilt after each of the first 17 tasks, and then at each sixt
   for count in 1..=40 {
     teach(edit scheduler, :check, 2 * count, 2)
     expect scheduler.histogram(:check).count(2) == count
-    if scheduler.index(:check, 0).finishes == count { rebuilt_at.push(count) }
+    if scheduler.index(:check, 0).finishes() == count { rebuilt_at.push(count) }
   }
 
   expect rebuilt_at == List.filled_by(17, at => at + 1) + [19, 21, 23, 25, 27, 29, 31, 33, 36, 39]
