@@ -20,3 +20,15 @@
 5. Every finished task is counted once, under its own kind, at the size that it had.
 6. No task is lost or starved, and the server never idles while one is ready.
 7. The comparison is fair: both policies get the same jobs and turns, and waits are measured alike.
+
+## Other rules
+- A task has passed the limit when its wait is more than the limit, and not when it's equal.
+- If indexes tie, the longer waiter runs. If waits tie too, it's the one that became ready in the
+  earlier call.
+- A turn is never cut short, by an arrival or by the limit. Both take effect at the next dispatch.
+- A task that finishes with no service on the clock counts as one tick.
+- When a table is rebuilt, the waiting tasks of its kind get their new indexes at once.
+- Histograms never forget, so an old task counts as much as a recent one.
+- In a simulation, jobs that arrive together get in line in the order that they were listed, and
+  ahead of a task whose turn ends at that tick. Switching tasks takes no time.
+- A simulation whose jobs wouldn't all be done by `max_ticks` fails before it starts.

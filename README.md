@@ -1,4 +1,126 @@
 # gittins
 
-A preemptive scheduler that learns how long each kind of task tends to run, and uses Gittins
-indexes to favor the tasks that are most likely to finish soon.
+A preemptive scheduler for one server, for when a task's size isn't known in advance. It keeps a
+histogram of each kind's finished tasks, and from that computes a *Gittins index* for each amount of
+service: the best chance of finishing for each tick of further work. The ready task with the highest
+index runs, unless some task has passed the waiting limit, and then the longest waiter does. The
+package also simulates a list of jobs, to compare its mean waits with round-robin's.
+
+To use it, run `stet add DIR relief/gittins` in your project, where DIR is this folder.
+
+## Scheduling your own tasks
+You run the tasks and keep the clock, in ticks of any length. A kind is any value that can be a
+Map's key.
+
+```stet
+import relief/gittins { Scheduler }
+
+type Request = stock_check | supply_report
+
+fn main() {
+  var scheduler = Scheduler<Request>.new(waiting_limit: 500), now = 0
+
+  // Only the caller knows how much work is left. The scheduler never sees it.
+  var work_left = Map<Int, Int>()
+  work_left[scheduler.submit(:supply_report, now)] = 40
+  work_left[scheduler.submit(:stock_check, now)] = 2
+
+  while scheduler.dispatch(now) is some(id) {
+    now += 1
+    work_left[id] -= 1
+    if work_left[id] > 0 {
+      scheduler.preempt(now)
+    } else {
+      scheduler.finish(now)
+      Console.print("task {id} finished at {now}")  // Task 1 at 4, and then task 0 at 42.
+    }
+  }
+}
+```
+
+| Call | What it does |
+|-|-|
+| `submit(kind, now)` | Adds a ready task, and returns its id. It can be called during a turn. |
+| `dispatch(now)` | Starts a turn and returns the task's id, or none if nothing is ready. |
+| `preempt(now)` | Ends the turn, and makes the task ready again. |
+| `finish(now)` | Ends the turn, and learns the task's size from the length of all its turns. |
+| `index(kind, service)` | Returns the index in use, as `finishes() / work()`. Compare two with `beats` and `ties`. |
+| `histogram(kind)`, `ready_count()` | Return the sizes so far, and how many tasks are waiting. |
+
+The first four fail with a `Misuse` if they're out of order, or if the clock goes back. Times run
+from 0 to `max_ticks`, which is 2^62 - 1. The waiting limit is on the time since a task arrived or
+last ran, and `max_ticks` turns it off. To get indexes without a scheduler, `add` sizes to a
+`Histogram.new()`, and read `IndexTable.new(histogram).at(service)`. NOTES.md has the finer rules.
+
+## Comparing with round-robin
+```stet
+import relief/gittins { Job }
+
+fn main() {
+  jobs: List<Job<Text>> = [
+    Job { kind: "check", arrival: 0, size: 2 },
+    Job { kind: "report", arrival: 2, size: 6 },
+    Job { kind: "report", arrival: 10, size: 6 },
+    Job { kind: "report", arrival: 10, size: 6 },
+    Job { kind: "check", arrival: 11, size: 2 },
+  ]
+
+  results = gittins.compare(jobs, waiting_limit: 100, turn: 1)
+  Console.print(results.report(kind => kind))  // The mean wait is 2.0, against 3.6.
+}
+```
+
+A job's *wait* is all the time between its arrival and its end in which it isn't running, and a
+*pause* is one unbroken part of that. `results.gittins` and `results.round_robin` have them for each
+job, for each kind and overall.
+
+demo/main.stet simulates a relief agency's server. Build it with
+`stet build demo/main.stet -o tmp/demo`, and `tmp/demo` prints the indexes that it learned, after this:
+
+```text
+                       mean wait               longest pause
+kind             jobs    Gittins  round-robin        Gittins  round-robin
+stock_check    45,985        1.1         27.4             96           30
+supply_report   4,015      445.6        752.3            501           30
+all            50,000       36.8         85.6            501           30
+```
+
+## Size and speed
+No size is rounded. A kind's table has at most two rows for each different size that it has seen,
+however large the sizes are. These times are from bench/main.stet, and include learning.
+
+| Load | Time for a turn |
+|-|-:|
+| 10 or 1,000 ready tasks | 30 ns |
+| 1,000 ready tasks, all past the limit | 95 ns |
+| 100,000 ready tasks of 1,000 kinds | 230 ns |
+| 10 ready tasks, with about 600,000 different sizes | 450 ns |
+| 1,000,000 ready tasks, submitted before anything is learned | 1,250 ns |
+
+These are means. A `finish` that rebuilds a table takes time for each size and each waiting task of
+its kind. A simulation plays every turn, so give large sizes a large `turn`. Comparing ten million
+jobs, at 105 million turns for each policy, takes 12 s and 800 MB.
+
+## What's proved
+- Comparing two indexes gives the exact answer for any integers, and never overflows. Indexes can't
+  beat each other in a circle.
+- Adding a size to a histogram raises that size's count by one and no other, and its totals stay
+  right. It's refused, with no change, exactly when the total work would overflow.
+- A scheduler refuses a call exactly when it's out of order or the clock went back, and then nothing
+  changes.
+- If a task is at the front of the line, `dispatch` starts some task, and it starts that one if it
+  has passed the limit. That the front is the longest waiter is only tested.
+- `finish` counts the running task once, in one histogram, at the service on its record, and
+  `preempt` teaches nothing. That a task keeps its kind and service while it waits is only tested.
+
+The scheduler's proofs are checked for kinds that are Ints. They cover calls that return, and some of
+the package's list lookups and sums are only checked at run time.
+
+## What's only tested
+- Tables give the Gittins index, against its definition at every tick for small sizes, and at the
+  ends of every row for sizes up to 2^59.
+- The highest index runs, and no task is lost. Each decision is compared with a plain scheduler's.
+- Both policies' waits agree with a plain simulation that goes a tick at a time.
+- No simulated pause outlasts the limit by more than one turn for each other job.
+- Making a job longer changes no job that ended before it. The scheduler also has no call that could
+  tell it an unfinished task's size.
