@@ -3,9 +3,10 @@ import ./plain { Ratio }
 
 data Waiter { task: Task, ratio: Ratio }
 
-// Small terms give many ties, including ones such as 1/2 and 2/4.
-fn ratio_for(service: Int, salt: Int) -> Ratio {
-  Ratio { finishes: 1 + (service + salt) % 3, work: 1 + (service * 7 + salt) % 5 }
+// With a base of 1 there are many ties, including ones such as 1/2 and 2/4. With a huge base, the
+// ratios are all the same as floats, and their cross products overflow an Int.
+fn ratio_for(base: Int, service: Int, salt: Int) -> Ratio {
+  Ratio { finishes: base + (service + salt) % 3, work: base + (service * 7 + salt) % 5 }
 }
 
 fn index_of(ratio: Ratio) -> Index { Index(ratio.finishes, ratio.work) }
@@ -20,22 +21,25 @@ fn first_highest(waiters: [Waiter]) -> Int {
 }
 
 test "a line agrees with a plain list, as it grows and drains" (seed: u32) {
+  base = each(1, 1 << 62)
+  kind_count = each(3, 20)
   var rng = random.new(seed), line = Line.new(), model = List<Waiter>()
   for step in 0..600 {
     is_growing = step % 200 < 100
     if model.is_empty() or rng.below(10) < if is_growing { 7 } else { 2 } {
-      task = Task { id: step, kind_number: rng.below(3), service: rng.below(15), ready_since: step }
-      ratio = ratio_for(task.service, 0)
+      kind_number = rng.below(kind_count)
+      task = Task { id: step, kind_number, service: rng.below(15), ready_since: step }
+      ratio = ratio_for(base, task.service, 0)
       line.join(task, index_of(ratio))
       model.push(Waiter { task, ratio })
     } else {
       match rng.below(6) {
         0 => {
-          kind_number = rng.below(3)
-          line.reindex(kind_number, service => index_of(ratio_for(service, step)))
+          kind_number = rng.below(kind_count)
+          line.reindex(kind_number, service => index_of(ratio_for(base, service, step)))
           for edit waiter in model {
             if waiter.task.kind_number != kind_number { continue }
-            waiter.ratio = ratio_for(waiter.task.service, step)
+            waiter.ratio = ratio_for(base, waiter.task.service, step)
           }
         }
         1 | 2 => expect line.take_longest_waiter() == model.remove(0).task

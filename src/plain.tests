@@ -41,8 +41,8 @@ pub data PlainTask { id: Int, kind: Int, service: Int, ready_since: Int }
 pub data PlainScheduler {
   waiting_limit: Int,
   ready: List<PlainTask> = [],
-  finished: List<List<Int>> = [[], [], []],
-  learned: List<List<Int>> = [[], [], []],
+  finished: Map<Int, List<Int>> = Map(),
+  learned: Map<Int, List<Int>> = Map(),
 }
 
 pub fn PlainScheduler.take_next(edit self, now: Int) -> PlainTask? {
@@ -51,11 +51,18 @@ pub fn PlainScheduler.take_next(edit self, now: Int) -> PlainTask? {
     return @ready.remove(try @ready.find_min_by(task => task.ready_since))
   }
 
-  ratios = @ready.map(task => best_ratio(@learned[task.kind], task.service, @learned[task.kind]))
+  ratios = @ready.map(task => @index(task.kind, task.service))
   @ready.remove(try ratios.find_where(ratio => not ratios.any(other => other.exceeds(ratio))))
 }
 
+pub fn PlainScheduler.index(self, kind: Int, service: Int) -> Ratio {
+  sizes = @learned.get(kind) else return best_ratio([], service, [])
+  best_ratio(sizes, service, sizes)
+}
+
 pub fn PlainScheduler.learn(edit self, kind: Int, size: Int) {
-  @finished[kind].push(max(size, 1))
-  if 16 * @finished[kind].size >= 17 * @learned[kind].size { @learned[kind] = @finished[kind] }
+  edit finished = @finished.get_or_insert(kind, [])
+  edit learned = @learned.get_or_insert(kind, [])
+  finished.push(max(size, 1))
+  if 16 * finished.size >= 17 * learned.size { learned = copy finished }
 }

@@ -109,29 +109,50 @@ test "calls out of order are refused, and the scheduler carries on" {
   expect scheduler.histogram(:check).count(3) == 1 and scheduler.ready_count() == 0
 }
 
-type Limit = Int where 0 <= it <= 60
+test "of two indexes that are the same as floats, the higher runs" {
+  size = 1 << 59
+  var scheduler = Scheduler<Request>.new(max_ticks)
+  teach(edit scheduler, :report, 0, size + 1)
+  teach(edit scheduler, :check, size + 1, size)
 
-test "every decision agrees with the plain rules" (seed: u32, waiting_limit: Limit) {
+  // The line treats its newest task apart from the rest, so the check is tried in every place.
+  now = 2 * size + 1
+  ahead = each(0..5)
+  for _ in 0..ahead { _ = scheduler.submit(:report, now) }
+  check = scheduler.submit(:check, now)
+  for _ in ahead..4 { _ = scheduler.submit(:report, now) }
+  expect scheduler.dispatch(now) == check
+}
+
+// Tasks arrive while fewer than `backlog` are ready, up to `burst` in a turn. The clock moves by a
+// few of `unit`, and by a tick or two more if that's large, so that indexes nearly tie.
+data Load { turns: Int, kind_count: Int = 3, backlog: Int = 10, burst: Int = 2, unit: Int = 1 }
+
+fn Load.draw_time(self, edit rng: random.Rng, most_units: Int) -> Int {
+  rng.below(most_units + 1) * @unit + if @unit > 1 { rng.below(3) } else { 0 }
+}
+
+fn expect_plain_decisions(load: Load, seed: u32, waiting_limit: Ticks) {
   var rng = random.new(seed), now = 0, submitted = 0
   var scheduler = Scheduler<Int>.new(waiting_limit), model = PlainScheduler { waiting_limit }
-  for _ in 0..150 {
+  for _ in 0..load.turns {
     chosen = model.take_next(now)
     expect scheduler.dispatch(now) == chosen?.id
     start = now
 
     // Tasks arrive during the turn, and the clock often stands still so that there are ties.
-    for _ in 0..rng.below(if model.ready.size < 10 { 3 } else { 1 }) {
-      now += rng.below(2)
-      kind = rng.below(3)
+    for _ in 0..rng.below(if model.ready.size < load.backlog { load.burst + 1 } else { 1 }) {
+      now += load.draw_time(edit rng, 1)
+      kind = rng.below(load.kind_count)
       expect scheduler.submit(kind, now) == submitted
       model.ready.push(PlainTask { id: submitted, kind, service: 0, ready_since: now })
       submitted += 1
     }
 
-    now += rng.below(3)
+    now += load.draw_time(edit rng, 2)
     task = chosen else continue
     service = task.service + now - start
-    if rng.below(task.kind + 2) == 0 {
+    if rng.below(task.kind % 3 + 2) == 0 {
       scheduler.finish(now)
       model.learn(task.kind, service)
     } else {
@@ -139,12 +160,31 @@ test "every decision agrees with the plain rules" (seed: u32, waiting_limit: Lim
       model.ready.push(PlainTask { ..task, service, ready_since: now })
     }
 
+    index = scheduler.index(task.kind, service)
+    expect model.index(task.kind, service).equals(index.finishes(), index.work())
     expect scheduler.ready_count() == model.ready.size
   }
 
-  for kind, sizes in model.finished {
+  for kind in 0..load.kind_count {
+    sizes = model.finished.get_or_insert(kind, [])
     histogram = scheduler.histogram(kind)
     expect histogram.task_count == sizes.size
     expect sizes.all(size => histogram.count(size) == sizes.count(other => other == size))
   }
+}
+
+type Limit = Int where 0 <= it <= 60
+
+test "every decision agrees with the plain rules" (seed: u32, waiting_limit: Limit) {
+  expect_plain_decisions(Load { turns: 150 }, seed, waiting_limit)
+}
+
+test "decisions agree with the plain rules on a clock of any scale" (seed: u32, limit: Limit) {
+  unit = each(1000, 1 << 31, 1 << 53)
+  expect_plain_decisions(Load { turns: 100, unit }, seed, limit * unit)
+}
+
+test "decisions agree with the plain rules for many kinds and a long queue" {
+  load = Load { turns: 700, kind_count: each(40, 300), backlog: 300, burst: 8 }
+  expect_plain_decisions(load, 1, each(500, max_ticks))
 }
