@@ -1,3 +1,6 @@
+import random
+import ./src/plain { plain_delays }
+
 // The first two teach the scheduler. Then a check arrives behind two reports.
 fn five_jobs() -> List<Job<Text>> {
   [
@@ -46,6 +49,95 @@ test "waits can add up to more than an Int holds" {
   results = compare(jobs, waiting_limit: max_ticks, turn: size)
   expect results.gittins.overall.total == i128(size) * 105
   expect results.round_robin.overall.mean() == F64(7 * size)
+}
+
+fn plain_waits(delays: [Delay]) -> Waits {
+  Waits {
+    job_count: delays.size,
+    total: delays.sum(delay => i128(delay.wait)),
+    longest_pause: delays.map(delay => delay.longest_pause).max() else 0,
+  }
+}
+
+fn expect_totals(jobs: [Job<Int>], outcome: Outcome<Int>) {
+  expect outcome.overall == plain_waits(outcome.delays)
+  expect Set.of(outcome.by_kind.keys()) == Set.of(jobs.map(job => job.kind))
+  for kind, waits in outcome.by_kind {
+    var of_kind = List<Delay>()
+    for at, job in jobs {
+      if job.kind == kind { of_kind.push(outcome.delays[at]) }
+    }
+
+    expect waits == plain_waits(of_kind)
+    expect waits.mean() == F64(of_kind.sum(delay => i128(delay.wait))) / F64(of_kind.size)
+  }
+}
+
+// The jobs are in no order. The server is sometimes idle, and sometimes far behind.
+fn draw_jobs(seed: u32, unit: Int) -> List<Job<Int>> {
+  var rng = random.new(seed)
+  kind_count = 1 + rng.below(12)
+  span = 1 + rng.below(400)
+  List.filled_by(rng.below(60), _ => Job<Int> {
+    kind: rng.below(kind_count) - 3,
+    arrival: rng.below(span * unit),
+    size: 1 + rng.below(12 * unit),
+  })
+}
+
+type SmallTurn = Int where 1 <= it <= 4
+type SmallLimit = Int where 0 <= it <= 200
+
+test "a comparison agrees with a plain simulation, by job, by kind and overall" (
+  seed: u32,
+  turn: SmallTurn,
+  limit: SmallLimit,
+) {
+  jobs = draw_jobs(seed, 1)
+  results = compare(jobs, limit, turn)
+  expect results.gittins.delays == plain_delays(jobs, turn, limit)
+  expect results.round_robin.delays == plain_delays(jobs, turn, -1)
+  expect_totals(jobs, results.gittins)
+  expect_totals(jobs, results.round_robin)
+  for job in jobs {
+    expect results.learned.histogram(job.kind).count(job.size)
+      == jobs.count(other => other.kind == job.kind and other.size == job.size)
+  }
+}
+
+// Returns the times at which a server that never idles with work to do has just caught up.
+fn catch_up_times(jobs: [Job<Int>]) -> List<Int> {
+  var times = List<Int>()
+  for job in jobs.sorted_by(job => job.arrival) {
+    if times.last() is some(last) and job.arrival < last {
+      times[times.size - 1] += job.size
+    } else {
+      times.push(job.arrival + job.size)
+    }
+  }
+
+  times
+}
+
+test "on a huge clock, the totals are right and the server catches up when it should" (
+  seed: u32,
+  turns: SmallTurn,
+  limit: SmallLimit,
+) {
+  unit = 1 << 51
+  jobs = draw_jobs(seed, unit)
+  results = compare(jobs, limit * unit, turns * unit)
+  for outcome in [results.gittins, results.round_robin] {
+    expect_totals(jobs, outcome)
+    ends = List.filled_by(jobs.size, at => {
+      jobs[at].arrival + jobs[at].size + outcome.delays[at].wait
+    })
+
+    for time in catch_up_times(jobs) {
+      expect ends.has(time)
+      for at, job in jobs { expect (ends[at] <= time) == (job.arrival < time) }
+    }
+  }
 }
 
 test "each failure says what went wrong" {

@@ -1,5 +1,7 @@
 // Slow, obvious versions for the tests to compare against. They call none of the package's code.
 
+import ./simulation { Delay, Job }
+
 pub data Ratio { finishes: Int, work: Int }
 
 pub fn Ratio.exceeds(self, other: Ratio) -> Bool {
@@ -65,4 +67,42 @@ pub fn PlainScheduler.learn(edit self, kind: Int, size: Int) {
   edit learned = @learned.get_or_insert(kind, [])
   finished.push(max(size, 1))
   if 16 * finished.size >= 17 * learned.size { learned = copy finished }
+}
+
+// Goes one tick at a time, and has every ready task count that tick. With a limit of -1, every task
+// has always passed it, so the plain scheduler takes turns.
+pub fn plain_delays(jobs: [Job<Int>], turn: Int, waiting_limit: Int) -> List<Delay> {
+  var model = PlainScheduler { waiting_limit }, running: PlainTask? = none, used = 0
+  var delays = List.filled(jobs.size, Delay { wait: 0, longest_pause: 0 })
+  last_arrival = jobs.map(job => Int(job.arrival)).max() else 0
+  for now in 0..=last_arrival + jobs.sum(job => job.size) {
+    for id, new_job in jobs {
+      if new_job.arrival != now { continue }
+      model.ready.push(PlainTask { id, kind: new_job.kind, service: 0, ready_since: now })
+    }
+
+    if running is some(task) {
+      used += 1
+      if task.service + used == jobs[task.id].size {
+        model.learn(task.kind, task.service + used)
+        running = none
+      } else if used == turn {
+        model.ready.push(PlainTask { ..task, service: task.service + used, ready_since: now })
+        running = none
+      }
+    }
+
+    if running is none {
+      running = model.take_next(now)
+      used = 0
+    }
+
+    for task in model.ready {
+      edit delay = delays[task.id]
+      delay.wait += 1
+      delay.longest_pause = max(delay.longest_pause, now + 1 - task.ready_since)
+    }
+  }
+
+  delays
 }

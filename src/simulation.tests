@@ -1,4 +1,4 @@
-import ./plain { PlainScheduler, PlainTask }
+import ./plain { plain_delays }
 import ./policy { Gittins, RoundRobin }
 import ./scheduler { Scheduler }
 
@@ -36,43 +36,6 @@ type Drawn = List<(SmallKind, SmallTime, SmallSize)> where it.size <= 24
 
 fn jobs_of(drawn: Drawn) -> List<Job<Int>> {
   drawn.map(((kind, arrival, size)) => Job<Int> { kind, arrival, size })
-}
-
-// Goes one tick at a time, and has every ready task count that tick. With a limit of -1, every task
-// has always passed it, so the plain scheduler takes turns.
-fn plain_delays(jobs: [Job<Int>], turn: Int, waiting_limit: Int) -> List<Delay> {
-  var model = PlainScheduler { waiting_limit }, running: PlainTask? = none, used = 0
-  var delays = List.filled(jobs.size, Delay { wait: 0, longest_pause: 0 })
-  for now in 0..=80 + jobs.sum(each_job => each_job.size) {
-    for id, new_job in jobs {
-      if new_job.arrival != now { continue }
-      model.ready.push(PlainTask { id, kind: new_job.kind, service: 0, ready_since: now })
-    }
-
-    if running is some(task) {
-      used += 1
-      if task.service + used == jobs[task.id].size {
-        model.learn(task.kind, task.service + used)
-        running = none
-      } else if used == turn {
-        model.ready.push(PlainTask { ..task, service: task.service + used, ready_since: now })
-        running = none
-      }
-    }
-
-    if running is none {
-      running = model.take_next(now)
-      used = 0
-    }
-
-    for task in model.ready {
-      edit delay = delays[task.id]
-      delay.wait += 1
-      delay.longest_pause = max(delay.longest_pause, now + 1 - task.ready_since)
-    }
-  }
-
-  delays
 }
 
 test "both policies agree with a plain simulation" (
