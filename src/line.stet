@@ -7,11 +7,14 @@
 // just had a turn, and often still the highest, so it can go again for the cost of one comparison.
 
 import ./index { Index }
+import ./tournament { Tournament }
 
 const min_capacity = 8
 
 // This is all that's known about a task. Its size isn't, so no decision can depend on that.
 pub data Task { id: Int, kind_number: Int, service: Int, ready_since: Int }
+
+pub data Waiter { task: Task, index: Index }
 
 // The places of one kind are linked from back to front, so that `reindex` can skip the other kinds.
 // A link can lead to a gap, and one that's before the line's front ends the chain.
@@ -19,22 +22,13 @@ type Place { task: Task, previous_of_kind: Int }
 
 const no_position = -1
 
-type Newest { task: Task, index: Index }
-
-// The winner of a part of the tree.
-type Node { index: Index, position: Int }
-
-// It loses to every task, since a task always has some chance of finishing.
-const gap = Node { index: Index(0, 1), position: no_position }
-
-// The root is `tree[1]`, node n has the children 2n and 2n + 1, and the second half of the tree has
-// a leaf for each position. `front` is the first position that isn't a gap.
+// `front` is the first position that isn't a gap.
 pub type Line {
   places: List<Place>,
   last_of_kind: List<Int>,
-  tree: List<Node>,
+  tree: Tournament,
   front: Int,
-  newest: Newest?,
+  newest: Waiter?,
   pub readonly size: Size,
 }
 
@@ -42,7 +36,7 @@ pub fn Line.new() -> Line {
   Line {
     places: [],
     last_of_kind: [],
-    tree: List.filled(2 * min_capacity, gap),
+    tree: Tournament(min_capacity, []),
     front: 0,
     newest: none,
     size: 0,
@@ -52,8 +46,8 @@ pub fn Line.new() -> Line {
 pub fn Line.join(edit self, task: Task, index: Index) {
   require index.finishes() > 0
 
-  if @newest is some(displaced) { @enter(displaced.task, displaced.index) }
-  @newest = Newest { task, index }
+  if @newest is not none { @enter_newest() }
+  @newest = Waiter { task, index }
   @size += 1
 }
 
@@ -68,7 +62,7 @@ pub fn Line.take_longest_waiter(edit self) -> Task {
 pub fn Line.take_highest(edit self) -> Task {
   require @size > 0
 
-  root = @tree[1]
+  root = @tree.highest()
   if @newest is some(newest) and newest.index.beats(root.index) { return @take_newest() }
   @take_at(root.position)
 }
@@ -82,36 +76,24 @@ pub fn Line.reindex(edit self, kind_number: Int, index_at: fn(Int) -> Index) {
   var position = @last_of_kind.get(kind_number) else return
   while position >= @front {
     place = @places[position]
-    if not @is_gap(position) {
-      @set_leaf(position, Node { index: index_at(place.task.service), position })
-    }
-
+    if @tree.at(position) is not none { @tree.set(position, index_at(place.task.service)) }
     position = place.previous_of_kind
   }
 }
 
-fn Line.capacity(self) -> Int { @tree.size / 2 }
-
-fn Line.is_gap(self, position: Int) -> Bool { @tree[@capacity() + position].position < 0 }
-
-// Gives a task the next position, and a leaf in the tree.
-fn Line.enter(edit self, task: Task, index: Index) {
-  if @places.size == @capacity() { @close_gaps() }
-  newcomer = Node { index, position: @places.size }
-  @last_of_kind.grow_to(task.kind_number + 1, no_position)
-  @places.push(@linked(task, newcomer.position))
-
-  // It's behind everyone, so it only climbs past those that it beats outright.
-  var node = @capacity() + newcomer.position
-  while node >= 1 and index.beats(@tree[node].index) {
-    @tree[node] = newcomer
-    node /= 2
-  }
+// Gives the newest task the next position, and a leaf in the tree.
+fn Line.enter_newest(edit self) {
+  if @places.size == @tree.capacity() { @close_gaps() }
+  newest = @newest.take() else panic("there's a newest task")
+  position = @places.size
+  @last_of_kind.grow_to(newest.task.kind_number + 1, no_position)
+  @places.push(linked(edit @last_of_kind, newest.task, position))
+  @tree.enter(position, newest.index)
 }
 
 // Makes `position` the last of the task's kind, and returns the place to put there.
-fn Line.linked(edit self, task: Task, position: Int) -> Place {
-  Place { task, previous_of_kind: replace(edit @last_of_kind[task.kind_number], position) }
+fn linked(edit last_of_kind: List<Int>, task: Task, position: Int) -> Place {
+  Place { task, previous_of_kind: replace(edit last_of_kind[task.kind_number], position) }
 }
 
 fn Line.take_newest(edit self) -> Task {
@@ -122,29 +104,13 @@ fn Line.take_newest(edit self) -> Task {
 
 fn Line.take_at(edit self, position: Int) -> Task {
   task = @places[position].task
-  @set_leaf(position, gap)
+  @tree.clear(position)
   @size -= 1
-  while @front < @places.size and @is_gap(@front) { @front += 1 }
+  while @front < @places.size and @tree.at(@front) is none { @front += 1 }
 
   // A backlog has drained, so give back its memory.
-  if @capacity() > min_capacity and @size < @capacity() / 8 { @close_gaps() }
+  if @tree.capacity() > min_capacity and @size < @tree.capacity() / 8 { @close_gaps() }
   task
-}
-
-// Changes a leaf, and replays its matches up to one that another task wins both before and after.
-fn Line.set_leaf(edit self, position: Int, leaf: Node) {
-  var node = @capacity() + position
-  @tree[node] = leaf
-  while node > 1 {
-    node /= 2
-    won = winner(@tree[2 * node], @tree[2 * node + 1])
-    if won.position != position and won.position == @tree[node].position { break }
-    @tree[node] = won
-  }
-}
-
-fn winner(left: Node, right: Node) -> Node {
-  if right.index.beats(left.index) { right } else { left }
 }
 
 // Moves the tasks up to the front, and resizes the tree so that at least half of it is free. The
@@ -154,17 +120,16 @@ fn Line.close_gaps(edit self) {
   while capacity < 2 * @size { capacity *= 2 }
 
   for place in @places { @last_of_kind[place.task.kind_number] = no_position }
-  var tree = List.filled(2 * capacity, gap), kept = 0
+  var indexes = List<Index>()
+  indexes.reserve(@size)
   for position in @front..@places.size {
-    if @is_gap(position) { continue }
-    tree[capacity + kept] = Node { index: @tree[@capacity() + position].index, position: kept }
-    @places[kept] = @linked(@places[position].task, kept)
-    kept += 1
+    index = @tree.at(position) else continue
+    @places[indexes.size] = linked(edit @last_of_kind, @places[position].task, indexes.size)
+    indexes.push(index)
   }
 
-  for node in reverse 1..capacity { tree[node] = winner(tree[2 * node], tree[2 * node + 1]) }
-  @places.truncate(kept)
-  if capacity < @capacity() { @places.shrink_to_fit() }
-  @tree = tree
+  @places.truncate(indexes.size)
+  if capacity < @tree.capacity() { @places.shrink_to_fit() }
+  @tree = Tournament(capacity, indexes)
   @front = 0
 }

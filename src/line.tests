@@ -1,7 +1,7 @@
 import random
 import ./plain { Ratio }
 
-data Waiter { task: Task, ratio: Ratio }
+data PlainWaiter { task: Task, ratio: Ratio }
 
 // With a base of 1 there are many ties, including ones such as 1/2 and 2/4. With a huge base, the
 // ratios are all the same as floats, and their cross products overflow an Int.
@@ -11,7 +11,7 @@ fn ratio_for(base: Int, service: Int, salt: Int) -> Ratio {
 
 fn index_of(ratio: Ratio) -> Index { Index(ratio.finishes, ratio.work) }
 
-fn first_highest(waiters: [Waiter]) -> Int {
+fn first_highest(waiters: [PlainWaiter]) -> Int {
   var best = 0
   for at, waiter in waiters {
     if waiter.ratio.exceeds(waiters[best].ratio) { best = at }
@@ -23,7 +23,7 @@ fn first_highest(waiters: [Waiter]) -> Int {
 test "a line agrees with a plain list, as it grows and drains" (seed: u32) {
   base = each(1, 1 << 62)
   kind_count = each(3, 20)
-  var rng = random.new(seed), line = Line.new(), model = List<Waiter>()
+  var rng = random.new(seed), line = Line.new(), model = List<PlainWaiter>()
   for step in 0..600 {
     is_growing = step % 200 < 100
     if model.is_empty() or rng.below(10) < if is_growing { 7 } else { 2 } {
@@ -31,7 +31,7 @@ test "a line agrees with a plain list, as it grows and drains" (seed: u32) {
       task = Task { id: step, kind_number, service: rng.below(15), ready_since: step }
       ratio = ratio_for(base, task.service, 0)
       line.join(task, index_of(ratio))
-      model.push(Waiter { task, ratio })
+      model.push(PlainWaiter { task, ratio })
     } else {
       match rng.below(6) {
         0 => {
@@ -63,5 +63,5 @@ test "a line gives back its memory after a backlog, even if one task never leave
     _ = line.take_highest()
   }
 
-  expect line.size == 1 and line.capacity() == min_capacity
+  expect line.size == 1 and line.tree.capacity() == min_capacity
 }
