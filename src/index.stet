@@ -43,4 +43,5 @@ pub proof fn indexes_are_ordered(a: Index, b: Index, c: Index) {
   claim if a.beats(b) and b.beats(c) { a.beats(c) }
   claim if a.ties(b) and b.beats(c) { a.beats(c) }
   claim if a.beats(b) and b.ties(c) { a.beats(c) }
+  claim if a.beats(c) { a.beats(b) or b.beats(c) }
 }
