@@ -47,7 +47,33 @@ pub fn Histogram.count(self, size: Int) -> Int { @counts.get(size) else 0 }
 
 // Returns the bins that aren't empty, from the smallest size to the largest.
 pub fn Histogram.bins(self) -> List<Bin> {
+  claim @has_bins(result)
+  claim result.sum(bin => bin.count) == @task_count
+  claim result.sum(bin => bin.size * bin.count) == @total_work
+
   var bins = @counts.map((size, count) => Bin { size, count })
+  spec unsorted = bins
+  prove unsorted.all_distinct(bin => bin.size)
+  prove every size: Int {
+    if @count(size) > 0 { unsorted.has(Bin { size, count: @count(size) }) }
+  }
+
   bins.sort_by_int(bin => bin.size)
+  proof permutation_distinct(unsorted, bins, bin => bin.size)
   bins
+}
+
+// The list has each of the histogram's sizes once, in order, with its count.
+pub spec fn Histogram.has_bins(self, bins: [Bin]) -> Bool {
+  are_in_order(bins) and (every bin in bins { bin.count == @count(bin.size) }) and every size: Int {
+    if @count(size) > 0 {
+      any bin in bins { bin.size == size }
+    }
+  }
+}
+
+pub spec fn are_in_order(bins: [Bin]) -> Bool {
+  every at, bin in bins {
+    bin.size >= 1 and bin.count >= 1 and every earlier in 0..at { bins[earlier].size < bin.size }
+  }
 }
