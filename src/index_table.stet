@@ -55,6 +55,7 @@ pub type IndexTable { rows: List<Row>, end: Int, pub readonly bins: ProofOnly<Li
 // rows for each bin, however large the sizes are.
 pub fn IndexTable.new(histogram: Histogram) -> IndexTable {
   claim histogram.has_bins(result.bins)
+  claim result.bins.sum(bin => bin.count) == histogram.task_count
   claim result.row_count() <= 2 * result.bins.size
 
   bins = histogram.bins()

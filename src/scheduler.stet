@@ -3,7 +3,7 @@
 import ./histogram { Histogram }
 import ./index { Index }
 import ./index_table { IndexTable }
-import ./line { Line, Task }
+import ./line { Line, Task, is_first_highest, size_counts_waiters }
 
 // This is half of what an Int holds, so two times can always be added. In nanoseconds it's 146
 // years.
@@ -43,9 +43,39 @@ pub type Scheduler<Kind: Key + Copy + Owned> {
   latest: Ticks,
   next_id: Int,
 }
+  // Each kind has a record of its own.
+  claim @kind_numbers.size == @records.size
+  claim every at, entry in @kind_numbers.entry_list() { entry.value == at }
+  claim every record in @records { record.is_recent() }
+  // A waiting task is ranked by its kind's table as it is now, at the service that it has had.
+  claim every waiter in @line.waiters() {
+    is_known(waiter.task, @records.size, @next_id, @latest)
+      and waiter.index == @records[waiter.task.kind_number].table.at(waiter.task.service)
+  }
+  // The line is in the order that the tasks began to wait, and has no task twice.
+  claim every at, waiter in @line.waiters() {
+    every ahead in 0..at {
+      @line.waiters()[ahead].task.ready_since <= waiter.task.ready_since
+        and @line.waiters()[ahead].task.id != waiter.task.id
+    }
+  }
+  claim if @running is some(turn) {
+    is_known(turn.task, @records.size, @next_id, @latest)
+      and turn.task.ready_since <= turn.start <= @latest
+      and every waiter in @line.waiters() { waiter.task.id != turn.task.id }
+  }
+  // Every task that was submitted is waiting, running or counted in a histogram.
+  claim @next_id
+    == @line.waiters().size
+      + Int(@running is not none)
+      + @records.sum(record => record.histogram.task_count)
+  claim every method { @waiting_limit == old @waiting_limit }
 
 // A task that has gone more than `waiting_limit` ticks without service goes ahead of the indexes.
 pub fn Scheduler.new(waiting_limit: Ticks) -> Scheduler<Kind> {
+  claim result.waiting_limit == waiting_limit and result.latest == 0
+  claim result.next_id == 0 and result.records.size == 0
+
   Scheduler {
     waiting_limit,
     kind_numbers: Map(),
@@ -62,12 +92,33 @@ pub fn Scheduler.submit(edit self, kind: Kind, now: Ticks) -> Int fails Misuse {
   claim fails == (now < old @latest)
   claim if fails { identical(self, old self) }
 
+  // The task joins the back of the line under its own kind, with a new id and no service.
+  claim if succeeds {
+    @kind_numbers.get(kind) is some(kind_number)
+      and @ready()
+        == (old self).ready() + [Task { id: result, kind_number, service: 0, ready_since: now }]
+  }
+
+  claim if succeeds {
+    result == old @next_id and @latest == now and @running == old @running
+  }
+
+  // Nothing is learned or forgotten, and a new kind starts with an empty record.
+  claim every known, number in old @kind_numbers { @kind_numbers.get(known) == number }
+  claim every number, record in @records {
+    if number < old @records.size {
+      identical(record, (old @records)[number])
+    } else {
+      record.histogram.task_count == 0
+    }
+  }
+
   @move_clock(now)
   kind_number = @kind_numbers.get_or_insert(kind, @records.size)
   if kind_number == @records.size { @records.push(Record.new()) }
   id = @next_id
   @next_id += 1
-  @make_ready(Task { id, kind_number, service: 0, ready_since: now })
+  make_ready(edit @line, @records, Task { id, kind_number, service: 0, ready_since: now })
   id
 }
 
@@ -86,6 +137,25 @@ pub fn Scheduler.dispatch(edit self, now: Ticks) -> Int? fails Misuse {
   claim if succeeds and result is some(id) {
     @running is some(turn) and turn.task.id == id and turn.start == now
   }
+
+  // One task leaves the line to run, and the rest stay as they were.
+  spec before = (old self).ready()
+  claim if succeeds { (result is none) == (before.size == 0) and @latest == now }
+  claim if succeeds and result is none { @ready() == before and @running is none }
+  claim if succeeds and @running is some(turn) {
+    any at in 0..before.size {
+      (old self).is_next(at, now) and turn.task == before[at] and @ready() == before.without(at)
+    }
+  }
+
+  // A task that has passed the limit is never overtaken by one that began to wait after it.
+  claim if succeeds and @running is some(turn) {
+    every task in @ready() {
+      if task.ready_since < turn.task.ready_since { now - task.ready_since <= @waiting_limit }
+    }
+  }
+
+  claim identical(@records, old @records) and identical(@kind_numbers, old @kind_numbers)
 
   if @running is not none { fail Misuse.already_running }
   @move_clock(now)
@@ -106,9 +176,24 @@ pub fn Scheduler.preempt(edit self, now: Ticks) fails Misuse {
   claim if fails { identical(self, old self) }
 
   // Only finished tasks are learned from.
-  claim identical(@records, old @records)
+  claim identical(@records, old @records) and identical(@kind_numbers, old @kind_numbers)
 
-  @make_ready(@end_turn(now))
+  // The task joins the back of the line with the same id and kind, and the turn added to its
+  // service.
+  claim if succeeds and old @running is some(turn) {
+    @running is none
+      and @latest == now
+      and @ready().last() is some(task)
+      and @ready() == (old self).ready() + [task]
+      and task.id == turn.task.id
+      and task.kind_number == turn.task.kind_number
+      and task.service == turn.task.service + now - turn.start
+      and task.ready_since == now
+  }
+
+  task = @task_after_turn(now)
+  @running = none
+  make_ready(edit @line, @records, task)
 }
 
 // Ends the turn of a task that's done, and learns its size from the service that it had.
@@ -129,7 +214,27 @@ pub fn Scheduler.finish(edit self, now: Ticks) fails Misuse {
       }
   }
 
-  task = @end_turn(now)
+  // The waiting tasks stay as they were.
+  claim @ready() == (old self).ready() and identical(@kind_numbers, old @kind_numbers)
+  claim if succeeds { @latest == now }
+
+  // The kind's table is rebuilt from its whole histogram if that has grown by a sixteenth, and no
+  // other table changes.
+  claim if succeeds and old @running is some(turn) {
+    every number, before in old @records {
+      record = @records[number]
+      if number == turn.task.kind_number
+          and 16 * record.histogram.task_count >= 17 * before.learned_count {
+        record.histogram.has_bins(record.table.bins)
+          and record.learned_count == record.histogram.task_count
+      } else {
+        identical(record.table, before.table) and record.learned_count == before.learned_count
+      }
+    }
+  }
+
+  task = @task_after_turn(now)
+  @running = none
   edit record = @records[task.kind_number]
 
   // A task that was too quick for the clock still took some work, so it counts as one tick.
@@ -146,6 +251,12 @@ pub fn Scheduler.finish(edit self, now: Ticks) fails Misuse {
 
 // Returns the index that `dispatch` would now use for a task of this kind with this much service.
 pub fn Scheduler.index(self, kind: Kind, service: Ticks) -> Index {
+  claim if @kind_numbers.get(kind) is some(number) {
+    result == @records[number].table.at(service)
+  } else {
+    result.finishes() == 1 and result.work() == service + 1
+  }
+
   match @kind_numbers.get(kind) {
     some(number) => @records[number].table.at(service)
     none => Record.new().table.at(service)
@@ -154,28 +265,39 @@ pub fn Scheduler.index(self, kind: Kind, service: Ticks) -> Index {
 
 // Returns a copy of the sizes of this kind's finished tasks.
 pub fn Scheduler.histogram(self, kind: Kind) -> Histogram {
+  claim if @kind_numbers.get(kind) is some(number) {
+    identical(result, @records[number].histogram)
+  } else {
+    result.task_count == 0
+  }
+
   number = @kind_numbers.get(kind) else return Histogram.new()
   @records[number].histogram
 }
 
 // Returns how many tasks are waiting, which leaves out one that's running.
-pub fn Scheduler.ready_count(self) -> Size { @line.size }
+pub fn Scheduler.ready_count(self) -> Size {
+  claim result == @ready().size
+
+  proof size_counts_waiters(@line)
+  @line.size
+}
 
 fn Scheduler.move_clock(edit self, now: Ticks) {
   if now < @latest { fail Misuse.clock_went_back }
   @latest = now
 }
 
-fn Scheduler.make_ready(edit self, task: Task) {
-  @line.join(task, @records[task.kind_number].table.at(task.service))
-}
-
-// Returns the task that was running, with the turn added to its service.
-fn Scheduler.end_turn(edit self, now: Ticks) -> Task {
+// Returns the running task with the turn added to its service, and moves the clock to the turn's
+// end.
+fn Scheduler.task_after_turn(edit self, now: Ticks) -> Task {
   turn = @running else fail Misuse.nothing_running
   @move_clock(now)
-  @running = none
   Task { ..turn.task, service: turn.task.service + (now - turn.start), ready_since: now }
+}
+
+fn make_ready(edit line: Line, records: [Record], task: Task) {
+  line.join(task, records[task.kind_number].table.at(task.service))
 }
 
 fn Record.new() -> Record {
@@ -188,3 +310,44 @@ fn Record.is_stale(self) -> Bool {
 }
 
 spec fn size_at_end(turn: Turn, now: Int) -> Int { max(turn.task.service + now - turn.start, 1) }
+
+// The waiting tasks, from the front of the line to the back.
+spec fn Scheduler.ready(self) -> List<Task> { @line.waiters().map(waiter => waiter.task) }
+
+spec fn Scheduler.index_of(self, task: Task) -> Index? {
+  if 0 <= task.kind_number < @records.size and 0 <= task.service <= max_ticks {
+    @records[task.kind_number].table.at(task.service)
+  } else {
+    none
+  }
+}
+
+// The main rule, that the task at this place in the line is the one to run. Ties go to the front.
+spec fn Scheduler.is_next(self, at: Int, now: Int) -> Bool {
+  ready = @ready()
+  if not 0 <= at < ready.size { return false }
+  if any task in ready { now - task.ready_since > @waiting_limit } {
+    return at == 0 and every task in ready { ready[at].ready_since <= task.ready_since }
+  }
+
+  every place, task in ready {
+    @index_of(ready[at]) is some(chosen)
+      and @index_of(task) is some(other)
+      and not other.beats(chosen)
+      and if place < at { chosen.beats(other) }
+  }
+}
+
+// The table is built from some of the kind's own tasks, and the rest are under a sixteenth as many.
+spec fn Record.is_recent(self) -> Bool {
+  @table.bins.sum(bin => bin.count) == @learned_count
+    and (every bin in @table.bins { bin.count <= @histogram.count(bin.size) })
+    and @learned_count <= @histogram.task_count
+    and (@histogram.task_count == 0 or 16 * @histogram.task_count < 17 * @learned_count)
+}
+
+spec fn is_known(task: Task, kind_count: Int, next_id: Int, latest: Int) -> Bool {
+  0 <= task.id < next_id
+    and 0 <= task.kind_number < kind_count
+    and 0 <= task.service <= task.ready_since <= latest
+}
