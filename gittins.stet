@@ -38,5 +38,10 @@ pub fn compare<Kind: Key + Copy + Owned>(
   waiting_limit: Ticks,
   turn: Length = 1,
 ) -> Comparison<Kind> fails ClockOverflow {
+  // The totals, overall and by kind, are those of the jobs' delays. The delays are only tested.
+  claim if succeeds {
+    result.gittins.sums_up(jobs) and result.round_robin.sums_up(jobs)
+  }
+
   comparison.compare(jobs, waiting_limit, turn)
 }

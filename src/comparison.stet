@@ -27,6 +27,10 @@ pub fn compare<Kind: Key + Copy + Owned>(
   waiting_limit: Ticks,
   turn: Length,
 ) -> Comparison<Kind> fails ClockOverflow {
+  claim if succeeds {
+    result.gittins.sums_up(jobs) and result.round_robin.sums_up(jobs)
+  }
+
   var gittins = Gittins { scheduler: Scheduler<Kind>.new(waiting_limit) }
   var round_robin = RoundRobin<Kind> {}
   gittins_delays = play(edit gittins, jobs, turn)
@@ -73,8 +77,20 @@ fn outcome_of<Kind: Key + Copy + Owned>(
   jobs: [Job<Kind>],
   take delays: List<Delay>,
 ) -> Outcome<Kind> {
+  proved require delays.size == jobs.size
+  claim result.delays == old delays and result.sums_up(jobs)
+
   var overall = Waits {}, by_kind = Map<Kind, Waits>()
   for at, delay in delays {
+    invariant overall.sums_up(delays[..at])
+    invariant every kind: Kind {
+      if by_kind.get(kind) is some(waits) {
+        waits.job_count > 0 and waits.sums_up(delays_of_kind(jobs, delays, kind, at))
+      } else {
+        delays_of_kind(jobs, delays, kind, at).size == 0
+      }
+    }
+
     overall.add(delay)
     by_kind.get_or_insert(jobs[at].kind, Waits {}).add(delay)
   }
@@ -86,4 +102,43 @@ fn Waits.add(edit self, delay: Delay) {
   @job_count += 1
   @total += delay.wait
   @longest_pause = max(@longest_pause, delay.longest_pause)
+}
+
+// Each job has a delay, which counts once overall and once under the job's own kind. A kind is
+// listed only if it has jobs.
+pub spec fn Outcome.sums_up(self, jobs: [Job<Kind>]) -> Bool {
+  @delays.size == jobs.size and @overall.sums_up(@delays) and every kind: Kind {
+    of_kind = delays_of_kind(jobs, @delays, kind, jobs.size)
+    if @by_kind.get(kind) is some(waits) {
+      waits.job_count > 0 and waits.sums_up(of_kind)
+    } else {
+      of_kind.size == 0
+    }
+  }
+}
+
+pub spec fn Waits.sums_up(self, delays: [Delay]) -> Bool {
+  @job_count == delays.size
+    and @total == delays.sum(delay => delay.wait)
+    and @longest_pause == longest_pause_in(delays)
+}
+
+spec fn longest_pause_in(delays: [Delay]) -> Int {
+  claim every delay in delays { delay.longest_pause <= result }
+  claim result == 0 or any delay in delays { delay.longest_pause == result }
+
+  last = delays.last() else return 0
+  max(longest_pause_in(delays[..delays.size - 1]), last.longest_pause)
+}
+
+// The delays of the jobs of this kind, among the first `count` jobs.
+spec fn delays_of_kind<Kind: Key + Copy + Owned>(
+  jobs: [Job<Kind>],
+  delays: [Delay],
+  kind: Kind,
+  count: Int,
+) -> List<Delay> {
+  if count <= 0 or count > jobs.size or count > delays.size { return [] }
+  earlier = delays_of_kind(jobs, delays, kind, count - 1)
+  if jobs[count - 1].kind == kind { earlier + [delays[count - 1]] } else { earlier }
 }

@@ -27,6 +27,8 @@ pub fn play<Kind: Key + Copy + Owned, P: Policy<Kind>>(
   jobs: [Job<Kind>],
   turn: Length,
 ) -> List<Delay> fails ClockOverflow {
+  claim if succeeds { result.size == jobs.size }
+
   var tasks = in_arrival_order(jobs)
   if not ends_in_time(tasks) { fail ClockOverflow {} }
 
