@@ -57,6 +57,8 @@ pub fn IndexTable.new(histogram: Histogram) -> IndexTable {
   claim histogram.has_bins(result.bins)
   claim result.bins.sum(bin => bin.count) == histogram.task_count
   claim result.row_count() <= 2 * result.bins.size
+  claim never panics
+  claim terminates
 
   bins = histogram.bins()
   var rows = List<Row>(), survivors = 0
@@ -76,6 +78,8 @@ pub fn IndexTable.new(histogram: Histogram) -> IndexTable {
     invariant rows.size + stretches.size <= 2 * (bins.size - at)
 
     previous_size = if at == 0 { 0 } else { bins[at - 1].size }
+    proof within_bin(bins, at, bin.size - 1, bin.size)
+    proof fits_in_total(bins, bin.size - 1, bin.size)
     survivors += bin.count
     var service = bin.size, finishes = bin.count, work = 0
     while service > previous_size {
@@ -101,6 +105,7 @@ pub fn IndexTable.new(histogram: Histogram) -> IndexTable {
         reach_back(bins, at, service, stops[stretches.size], finishes, work, 1)
       }
 
+      proof fits_in_total(bins, service - 1, stops[stretches.size])
       spec is_first_row = service == bin.size
       spec stretch_count = stretches.size
       service -= 1
@@ -124,6 +129,7 @@ pub fn IndexTable.new(histogram: Histogram) -> IndexTable {
           stops[stretches.size - 1],
           next,
         )
+        proof fits_in_total(bins, service, stops[stretches.size - 1])
         finishes += next.finishes()
         work += next.work()
         _ = stretches.pop()
@@ -134,11 +140,18 @@ pub fn IndexTable.new(histogram: Histogram) -> IndexTable {
       var reach = service - previous_size
       if stretches.last() is some(next) {
         break_even_work = i128(finishes) * next.work() / next.finishes()
+        proof break_even(
+          finishes,
+          work,
+          survivors,
+          next,
+          min(reach, (break_even_work - work) / survivors),
+        )
         reach = Int(min(i128(reach), (break_even_work - work) / survivors))
-        proof break_even(finishes, work, survivors, next, reach)
       }
 
       proof row_is_true(bins, at, stretches, stops, service, finishes, work, reach)
+      proof fits_in_total(bins, service - reach, stops[stretches.size])
       service -= reach
       work += reach * survivors
       rows.push(Row { start: service, finishes, work, survivors })

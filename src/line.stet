@@ -14,7 +14,7 @@ import ./tournament { Tournament, is_power_of_two }
 const min_capacity = 8
 
 // This is all that's known about a task. Its size isn't, so no decision can depend on that.
-pub data Task { id: Int, kind_number: Int, service: Int, ready_since: Int }
+pub data Task { id: Int, kind_number: Size, service: Int, ready_since: Int }
 
 pub data Waiter { task: Task, index: Index }
 
@@ -38,7 +38,7 @@ pub type Line {
     if position < @front or position >= @places.size { leaf is none }
   }
   claim @front == @places.size or @tree.leaves()[@front] is not none
-  claim if @newest is some(newest) { newest.index.finishes() > 0 and newest.task.kind_number >= 0 }
+  claim if @newest is some(newest) { newest.index.finishes() > 0 }
   claim @size == listed(@places, @tree.leaves(), @places.size).size + Int(@newest is not none)
   claim are_linked(@places, @last_of_kind, @places.size)
 
@@ -74,8 +74,9 @@ pub fn Line.new() -> Line {
 
 pub fn Line.join(edit self, task: Task, index: Index) {
   require index.finishes() > 0
-  proved require task.kind_number >= 0
   claim @waiters() == (old self).waiters() + [Waiter { task, index }]
+  claim never panics
+  claim terminates
 
   if @newest is not none { @enter_newest() }
   @newest = Waiter { task, index }

@@ -1,9 +1,11 @@
 // Decides which task runs next on one server, and learns from the tasks that finish.
 
+part proofs/scheduler
+
 import ./histogram { Histogram }
 import ./index { Index }
 import ./index_table { IndexTable }
-import ./line { Line, Task, is_first_highest, size_counts_waiters }
+import ./line { Line, Task, Waiter, is_first_highest, size_counts_waiters }
 
 // This is half of what an Int holds, so two times can always be added. In nanoseconds it's 146
 // years.
@@ -36,7 +38,7 @@ type Turn { task: Task, start: Ticks }
 // A kind can be any value that can be a Map's key, such as a case, a number or a Text.
 pub type Scheduler<Kind: Key + Copy + Owned> {
   pub readonly waiting_limit: Ticks,
-  kind_numbers: Map<Kind, Int>,
+  kind_numbers: Map<Kind, Size>,
   records: List<Record>,
   line: Line,
   running: Turn?,
@@ -113,9 +115,13 @@ pub fn Scheduler.submit(edit self, kind: Kind, now: Ticks) -> Int fails Misuse {
     }
   }
 
+  claim never panics except [Scheduler.submit]
+  claim terminates
+
   @move_clock(now)
   kind_number = @kind_numbers.get_or_insert(kind, @records.size)
   if kind_number == @records.size { @records.push(Record.new()) }
+  prove kind_number < @records.size
   id = @next_id
   @next_id += 1
   make_ready(edit @line, @records, Task { id, kind_number, service: 0, ready_since: now })
@@ -157,9 +163,14 @@ pub fn Scheduler.dispatch(edit self, now: Ticks) -> Int? fails Misuse {
 
   claim identical(@records, old @records) and identical(@kind_numbers, old @kind_numbers)
 
+  claim never panics
+  claim terminates
+
   if @running is not none { fail Misuse.already_running }
   @move_clock(now)
   longest_waiter = try @line.longest_waiter()
+  proof front_decides(old self, now)
+  proof tasks_without((old @line).waiters())
   task = if now - longest_waiter.ready_since > @waiting_limit {
     @line.take_longest_waiter()
   } else {
@@ -190,6 +201,9 @@ pub fn Scheduler.preempt(edit self, now: Ticks) fails Misuse {
       and task.service == turn.task.service + now - turn.start
       and task.ready_since == now
   }
+
+  claim never panics
+  claim terminates
 
   task = @task_after_turn(now)
   @running = none
@@ -232,6 +246,9 @@ pub fn Scheduler.finish(edit self, now: Ticks) fails Misuse {
       }
     }
   }
+
+  claim never panics except [Scheduler.finish]
+  claim terminates
 
   task = @task_after_turn(now)
   @running = none
@@ -312,10 +329,18 @@ fn Record.is_stale(self) -> Bool {
 spec fn size_at_end(turn: Turn, now: Int) -> Int { max(turn.task.service + now - turn.start, 1) }
 
 // The waiting tasks, from the front of the line to the back.
-spec fn Scheduler.ready(self) -> List<Task> { @line.waiters().map(waiter => waiter.task) }
+spec fn Scheduler.ready(self) -> List<Task> { tasks_of(@line.waiters()) }
+
+spec fn tasks_of(waiters: [Waiter]) -> List<Task> {
+  opaque
+
+  claim result.size == waiters.size and every at, task in result { task == waiters[at].task }
+
+  waiters.map(waiter => waiter.task)
+}
 
 spec fn Scheduler.index_of(self, task: Task) -> Index? {
-  if 0 <= task.kind_number < @records.size and 0 <= task.service <= max_ticks {
+  if task.kind_number < @records.size and 0 <= task.service <= max_ticks {
     @records[task.kind_number].table.at(task.service)
   } else {
     none
@@ -324,6 +349,8 @@ spec fn Scheduler.index_of(self, task: Task) -> Index? {
 
 // The main rule, that the task at this place in the line is the one to run. Ties go to the front.
 spec fn Scheduler.is_next(self, at: Int, now: Int) -> Bool {
+  opaque
+
   ready = @ready()
   if not 0 <= at < ready.size { return false }
   if any task in ready { now - task.ready_since > @waiting_limit } {
@@ -348,6 +375,6 @@ spec fn Record.is_recent(self) -> Bool {
 
 spec fn is_known(task: Task, kind_count: Int, next_id: Int, latest: Int) -> Bool {
   0 <= task.id < next_id
-    and 0 <= task.kind_number < kind_count
+    and task.kind_number < kind_count
     and 0 <= task.service <= task.ready_since <= latest
 }

@@ -93,6 +93,19 @@ proof fn are_not_negative(bins: [Bin], service: Int, stop: Int) {
   claim finishes_between(bins, service, stop) >= 0 and work_between(bins, service, stop) >= 0
 }
 
+// So nothing overflows, since a histogram's total work fits in an Int.
+proof fn fits_in_total(bins: [Bin], service: Int, stop: Int) {
+  require are_in_order(bins), 0 <= service <= stop
+  claim finishes_between(bins, service, stop) <= bins.sum(bin => bin.count)
+  claim work_between(bins, service, stop) <= bins.sum(bin => bin.size * bin.count)
+
+  sum_le(
+    bins,
+    bin => if bin.size > service { bin.count * (min(bin.size, stop) - service) } else { 0 },
+    bin => bin.size * bin.count,
+  )
+}
+
 proof fn nothing_past_largest(bins: [Bin], stop: Int) {
   require are_in_order(bins)
   claim finishes_between(bins, largest_size(bins), stop) == 0

@@ -29,7 +29,7 @@ spec fn are_linked(places: [Place], last_of_kind: [Int], end: Int) -> Bool {
       is_last_of_kind(places, kind_number, end, last)
     })
     and every at in 0..end {
-      0 <= places[at].task.kind_number < last_of_kind.size
+      places[at].task.kind_number < last_of_kind.size
         and is_last_of_kind(places, places[at].task.kind_number, at, places[at].previous_of_kind)
     }
 }

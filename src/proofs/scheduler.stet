@@ -1,0 +1,27 @@
+// How the line's claims give the scheduler's main rule.
+
+part of scheduler
+
+// The front has waited longest, so if it hasn't passed the limit, nobody has.
+proof fn front_decides<Kind: Key + Copy + Owned>(scheduler: Scheduler<Kind>, now: Int) {
+  spec waiters = scheduler.line.waiters()
+
+  require waiters.size > 0
+
+  claim if now - waiters[0].task.ready_since > scheduler.waiting_limit {
+    scheduler.is_next(0, now)
+  } else {
+    every at in 0..waiters.size {
+      if is_first_highest(waiters, at) { scheduler.is_next(at, now) }
+    }
+  }
+
+  prove every task in scheduler.ready() { waiters[0].task.ready_since <= task.ready_since }
+  prove every at, task in scheduler.ready() { scheduler.index_of(task) == waiters[at].index }
+}
+
+proof fn tasks_without(waiters: [Waiter]) {
+  claim every at in 0..waiters.size {
+    tasks_of(waiters.without(at)) == tasks_of(waiters).without(at)
+  }
+}
