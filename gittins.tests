@@ -140,6 +140,18 @@ test "on a huge clock, the totals are right and the server catches up when it sh
   }
 }
 
+test "on a huge clock, no pause outlasts the limit by more than a turn for each other job" (
+  seed: u32,
+  turns: SmallTurn,
+  limit: SmallLimit,
+) {
+  unit = 1 << 51
+  jobs = draw_jobs(seed, unit)
+  for delay in compare(jobs, limit * unit, turns * unit).gittins.delays {
+    expect delay.longest_pause <= (limit + (jobs.size - 1) * turns) * unit
+  }
+}
+
 test "each failure says what went wrong" {
   expect "{Misuse.clock_went_back}" == "the time is earlier than in an earlier call"
   expect "{Misuse.already_running}" == "the running task has to be preempted or finished first"
