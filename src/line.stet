@@ -8,7 +8,7 @@
 
 part proofs/line
 
-import ./index { Index, indexes_are_ordered }
+import ./index { Index }
 import ./tournament { Tournament, is_power_of_two }
 
 const min_capacity = 8
@@ -56,8 +56,6 @@ pub spec fn is_first_highest(waiters: [Waiter], at: Int) -> Bool {
     and (every other in waiters { not other.index.beats(waiters[at].index) })
     and (every ahead in 0..at { waiters[at].index.beats(waiters[ahead].index) })
 }
-
-pub proof fn size_counts_waiters(line: Line) { claim line.size == line.waiters().size }
 
 pub fn Line.new() -> Line {
   claim result.waiters().size == 0
@@ -109,18 +107,15 @@ pub fn Line.take_highest(edit self) -> Task {
   root = @tree.highest()
   proof none_beats(@places, @tree.leaves(), @places.size, root.index)
   if @newest is some(newest) and newest.index.beats(root.index) {
-    prove every at in 0..before.size - 1 { newest.index.beats(before[at].index) } by {
-      indexes_are_ordered(newest.index, before[at].index, root.index)
-    }
-
-    prove is_first_highest(before, before.size - 1)
+    prove every at in 0..before.size - 1 { newest.index.beats(before[at].index) }
     return @take_newest()
   }
 
   proof if root.position < 0 { gaps_add_nothing(@places, @tree.leaves(), 0, @places.size) }
-  prove root.position >= 0
   proof beats_all(@places, @tree.leaves(), root.position, root.index)
   proof is_listed(@places, @tree.leaves(), root.position, @places.size)
+
+  // The root's place in the plain list is the number of waiters in the positions before it.
   prove is_first_highest(before, listed(@places, @tree.leaves(), root.position).size)
   @take_at(root.position)
 }
@@ -170,13 +165,11 @@ fn Line.enter_newest(edit self) {
   claim @waiters() == (old self).waiters() and @newest is none
 
   if @places.size == @tree.capacity() { @close_gaps() }
-  spec before = self
   newest = @newest.take() else panic("there's a newest task")
   position = @places.size
   @last_of_kind.grow_to(newest.task.kind_number + 1, no_position)
   @places.push(linked(edit @last_of_kind, newest.task, position))
   @tree.enter(position, newest.index)
-  proof same_start(before.places, before.tree.leaves(), @places, @tree.leaves(), position)
 }
 
 // Makes `position` the last of the task's kind, and returns the place to put there.
@@ -207,7 +200,6 @@ fn Line.take_at(edit self, position: Int) -> Task {
   @size -= 1
   while @front < @places.size and @tree.at(@front) is none {
     invariant 0 <= @front <= @places.size
-    invariant every at in 0..@front { @tree.leaves()[at] is none }
 
     @front += 1
   }

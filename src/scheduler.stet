@@ -5,7 +5,7 @@ part proofs/scheduler
 import ./histogram { Histogram }
 import ./index { Index }
 import ./index_table { IndexTable }
-import ./line { Line, Task, Waiter, is_first_highest, size_counts_waiters }
+import ./line { Line, Task, Waiter, is_first_highest }
 
 // This is half of what an Int holds, so two times can always be added. In nanoseconds it's 146
 // years.
@@ -144,7 +144,7 @@ pub fn Scheduler.dispatch(edit self, now: Ticks) -> Int? fails Misuse {
     @running is some(turn) and turn.task.id == id and turn.start == now
   }
 
-  // One task leaves the line to run, and the rest stay as they were.
+  // The task that the main rule picks leaves the line to run, and the rest stay as they were.
   spec before = (old self).ready()
   claim if succeeds { (result is none) == (before.size == 0) and @latest == now }
   claim if succeeds and result is none { @ready() == before and @running is none }
@@ -296,7 +296,6 @@ pub fn Scheduler.histogram(self, kind: Kind) -> Histogram {
 pub fn Scheduler.ready_count(self) -> Size {
   claim result == @ready().size
 
-  proof size_counts_waiters(@line)
   @line.size
 }
 

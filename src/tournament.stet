@@ -116,9 +116,7 @@ pub fn Tournament.enter(edit self, position: Int, index: Index) {
   spec newcomer = Node { index, position }
   spec capacity = before.size / 2
   spec var level = capacity
-  prove every at in node..before.size { before[at] == gap } by {
-    prove @leaves()[at - capacity] is none
-  }
+  prove every at in node..before.size { before[at] == gap }
 
   while node >= 1 and index.beats(@nodes[node].index) {
     invariant @nodes.size == before.size and 0 <= node <= capacity + position
@@ -145,9 +143,9 @@ pub fn Tournament.enter(edit self, position: Int, index: Index) {
 
     @nodes[node] = Node { index, position }
     proof if node > 1 {
-      prove is_played(before, node / 2)
       indexes_are_ordered(index, before[node].index, before[node - 1].index)
-      indexes_are_ordered(index, before[node - 1].index, before[node].index)
+
+      // Everything to the right is a gap in the level above too, so a tie can't go the wrong way.
       prove every at in node / 2 + 1..level { before[at] == gap } by { prove is_played(before, at) }
     }
 
@@ -185,7 +183,6 @@ fn Tournament.set_leaf(edit self, position: Int, leaf: Node) {
   var node = @capacity() + position
   @nodes[node] = leaf
   while node > 1 {
-    invariant @nodes.size == before.size and 1 <= node < before.size
     invariant every at in capacity..before.size {
       @nodes[at] == if at == capacity + position { leaf } else { before[at] }
     }

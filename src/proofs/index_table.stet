@@ -80,6 +80,7 @@ spec fn are_true_rows(bins: [Bin], rows: [Row], start: Int) -> Bool {
   }
 }
 
+// The finishes and the work can both be split at any tick on the way.
 proof fn stretches_add_up(bins: [Bin], service: Int, middle: Int, stop: Int) {
   require service <= middle <= stop
   claim finishes_between(bins, service, stop)
@@ -110,8 +111,6 @@ proof fn nothing_past_largest(bins: [Bin], stop: Int) {
   require are_in_order(bins)
   claim finishes_between(bins, largest_size(bins), stop) == 0
   claim work_between(bins, largest_size(bins), stop) == 0
-
-  prove every bin in bins { bin.size <= largest_size(bins) }
 }
 
 // Between two sizes, every survivor works at each tick, and none finishes until the last.
@@ -122,12 +121,6 @@ proof fn within_bin(bins: [Bin], at: Int, service: Int, stop: Int) {
     == if stop == bins[at].size { bins[at].count } else { 0 }
   claim work_between(bins, service, stop) == (stop - service) * survivors_at(bins, at)
   claim survivors_at(bins, at) >= 1
-
-  prove every bin in bins[..at] { bin.size <= service }
-  prove every bin in bins[at + 1..] { bin.size > stop }
-  prove finishes_between(bins[..at], service, stop) == 0
-    and work_between(bins[..at], service, stop) == 0
-  prove finishes_between(bins[at + 1..], service, stop) == 0
 
   sum_scaled(
     bins[at..],
@@ -167,14 +160,12 @@ proof fn reach_back(
 
   within_bin(bins, at, start, service)
   stretches_add_up(bins, start, service, stop)
-  prove extra >= 0
   prove every sooner in start..=stop {
     finishes_between(bins, start, sooner) * (work + extra)
       <= finishes * work_between(bins, start, sooner)
   } by {
     if sooner < service {
       within_bin(bins, at, start, sooner)
-      are_not_negative(bins, start, sooner)
     } else {
       stretches_add_up(bins, start, service, sooner)
       stretches_add_up(bins, service, sooner, stop)
@@ -190,10 +181,6 @@ proof fn reach_back(
 proof fn ratios_chain(a: Int, b: Int, c: Int, d: Int, e: Int, f: Int) {
   require b >= 0, d >= 1, f >= 1, a * d <= c * b, c * f <= e * d
   claim a * f <= e * b
-
-  mul_monotonic(a * d, c * b, f)
-  mul_monotonic(c * f, e * d, b)
-  prove a * f * d <= e * b * d
 }
 
 // If the next stretch has a higher ratio, the two together beat every stopping point in either.
@@ -235,7 +222,6 @@ proof fn run_on(
       spec work_left = work_between(bins, sooner, next_stop)
       stretches_add_up(bins, stop, sooner, next_stop)
       stretches_add_up(bins, service, sooner, next_stop)
-      are_not_negative(bins, sooner, next_stop)
       prove finishes_between(bins, stop, sooner) * next.work()
         <= next.finishes() * work_between(bins, stop, sooner)
       ratios_chain(work_left, finishes_left, next.work(), next.finishes(), all_work, all_finishes)
@@ -253,18 +239,7 @@ proof fn stop_here(bins: [Bin], service: Int, stop: Int, finishes: Int, work: In
   prove every later in service..=largest_size(bins) {
     finishes_between(bins, service, later) * work <= finishes * work_between(bins, service, later)
   } by {
-    if later > stop {
-      stretches_add_up(bins, service, stop, later)
-      are_not_negative(bins, stop, later)
-      ratios_chain(
-        finishes_between(bins, stop, later),
-        work_between(bins, stop, later),
-        next.finishes(),
-        next.work(),
-        finishes,
-        work,
-      )
-    }
+    if later > stop { stretches_add_up(bins, service, stop, later) }
   }
 }
 
@@ -301,16 +276,6 @@ proof fn break_even(finishes: Int, work: Int, survivors: Int, next: Index, reach
 
   spec even_work = finishes * next.work() / next.finishes()
   prove even_work * next.finishes() <= finishes * next.work() < (even_work + 1) * next.finishes()
-  prove even_work >= work
-  prove most * survivors <= even_work - work < (most + 1) * survivors
-  if reach <= most {
-    mul_monotonic(reach, most, survivors)
-    mul_monotonic(work + reach * survivors, even_work, next.finishes())
-  }
-
-  if reach == most {
-    mul_monotonic(even_work + 1, work + reach * survivors + survivors, next.finishes())
-  }
 }
 
 // The same stopping point is the best at `service`, and at each of the `reach` ticks before it.
@@ -340,14 +305,11 @@ proof fn row_is_true(
   claim is_best(bins, service - reach, stop, finishes, start_work)
   claim has_true_indexes(bins, service - reach, service + 1, finishes, start_work, survivors)
 
-  within_bin(bins, at, service, service)
   prove every start in service - reach..=service {
     is_best(bins, start, stop, finishes, work + (service - start) * survivors)
   } by {
     reach_back(bins, at, service, stop, finishes, work, service - start)
     if stretches.last() is some(next) {
-      mul_monotonic(service - start, reach, survivors)
-      mul_monotonic(work + (service - start) * survivors, start_work, next.finishes())
       stop_here(bins, start, stop, finishes, work + (service - start) * survivors, next)
     }
   }

@@ -49,21 +49,6 @@ proof fn without_gaps(places: [Place], leaves: [Index?], end: Int) {
   }
 }
 
-proof fn same_start(
-  places: [Place],
-  leaves: [Index?],
-  new_places: [Place],
-  new_leaves: [Index?],
-  end: Int,
-) {
-  require 0 <= end <= places.size <= leaves.size, end <= new_places.size <= new_leaves.size
-  require every at in 0..end {
-    places[at] == new_places[at] and leaves[at] == new_leaves[at]
-  }
-
-  claim listed(new_places, new_leaves, end) == listed(places, leaves, end)
-}
-
 // A position's waiter comes straight after those of the earlier positions.
 proof fn is_listed(places: [Place], leaves: [Index?], position: Int, end: Int) {
   require 0 <= position < end <= places.size <= leaves.size, leaves[position] is not none
@@ -81,7 +66,6 @@ proof fn front_is_first(line: Line) {
   claim listed(line.places, line.tree.leaves(), line.front).size == 0
   claim line.waiters().first()?.task == (line.places.get(line.front)?.task else line.newest?.task)
 
-  gaps_add_nothing(line.places, line.tree.leaves(), 0, line.front)
   if line.front < line.places.size {
     is_listed(line.places, line.tree.leaves(), line.front, line.places.size)
   }
@@ -96,11 +80,7 @@ proof fn clearing_removes(places: [Place], leaves: [Index?], position: Int, end:
   claim rank < listed(places, leaves, end).size
   claim listed(places, cleared, end) == listed(places, leaves, end).without(rank)
 
-  if end > position + 1 {
-    clearing_removes(places, leaves, position, end - 1)
-  } else {
-    same_start(places, leaves, places, cleared, position)
-  }
+  if end > position + 1 { clearing_removes(places, leaves, position, end - 1) }
 }
 
 proof fn none_beats(places: [Place], leaves: [Index?], end: Int, best: Index) {

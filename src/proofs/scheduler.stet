@@ -16,7 +16,6 @@ proof fn front_decides<Kind: Key + Copy + Owned>(scheduler: Scheduler<Kind>, now
     }
   }
 
-  prove every task in scheduler.ready() { waiters[0].task.ready_since <= task.ready_since }
   prove every at, task in scheduler.ready() { scheduler.index_of(task) == waiters[at].index }
 }
 

@@ -34,7 +34,6 @@ proof fn winner_is_from_leaf(nodes: [Node], node: Int) {
   claim is_from_leaf(nodes, nodes[node])
 
   if node < nodes.size / 2 {
-    prove is_played(nodes, node)
     winner_is_from_leaf(nodes, 2 * node)
     winner_is_from_leaf(nodes, 2 * node + 1)
   }
@@ -60,15 +59,11 @@ proof fn root_leads_level(nodes: [Node], level: Int) {
 
   if level > 1 {
     root_leads_level(nodes, level / 2)
-    prove is_played(nodes, root_in_level(nodes, level / 2))
     prove every at in level..2 * level {
       not nodes[at].index.beats(nodes[1].index)
         and if at < leader { nodes[1].index.beats(nodes[at].index) }
     } by {
-      prove is_played(nodes, at / 2)
       prove not nodes[at].index.beats(nodes[at / 2].index)
-      indexes_are_ordered(nodes[at].index, nodes[at / 2].index, nodes[1].index)
-      indexes_are_ordered(nodes[1].index, nodes[at].index, nodes[at / 2].index)
     }
   }
 }
