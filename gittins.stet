@@ -38,6 +38,8 @@ pub fn compare<Kind: Key + Copy + Owned>(
   waiting_limit: Ticks,
   turn: Length = 1,
 ) -> Comparison<Kind> fails ClockOverflow {
+  claim fails == simulation.outlast_the_clock(jobs)
+
   // The totals, overall and by kind, are those of the jobs' delays. The delays are only tested.
   claim if succeeds {
     result.gittins.sums_up(jobs) and result.round_robin.sums_up(jobs)

@@ -3,7 +3,7 @@
 import unicode
 import ./policy { Gittins, RoundRobin }
 import ./scheduler { Scheduler, Ticks }
-import ./simulation { ClockOverflow, Delay, Job, Length, play }
+import ./simulation { ClockOverflow, Delay, Job, Length, outlast_the_clock, play }
 
 // The delays of a group of jobs. Many waits overlap, so their total may not fit in an Int.
 pub data Waits { job_count: Int = 0, total: i128 = 0, longest_pause: Int = 0 }
@@ -27,6 +27,7 @@ pub fn compare<Kind: Key + Copy + Owned>(
   waiting_limit: Ticks,
   turn: Length,
 ) -> Comparison<Kind> fails ClockOverflow {
+  claim fails == outlast_the_clock(jobs)
   claim if succeeds {
     result.gittins.sums_up(jobs) and result.round_robin.sums_up(jobs)
   }

@@ -1,5 +1,7 @@
 // Plays a list of jobs on one simulated server. Only this module knows their true sizes.
 
+part proofs/simulation
+
 import ./policy { Policy }
 import ./scheduler { Ticks, max_ticks }
 
@@ -17,6 +19,15 @@ ClockOverflow is Shown {
   fn text(self) -> Text { "the jobs wouldn't all be done by tick {max_ticks}" }
 }
 
+// Some job arrives too late for the server to do it and all the others that arrive from then on.
+pub spec fn outlast_the_clock<Kind: Key + Copy + Owned>(jobs: [Job<Kind>]) -> Bool {
+  any job in jobs { job.arrival + work_from(jobs, job.arrival) > max_ticks }
+}
+
+spec fn work_from<Kind: Key + Copy + Owned>(jobs: [Job<Kind>], time: Int) -> Int {
+  jobs.sum(job => if job.arrival >= time { job.size } else { 0 })
+}
+
 // `job` is a position in the caller's list.
 type Progress { job: Int, remaining: Int, ready_since: Int }
 
@@ -27,9 +38,11 @@ pub fn play<Kind: Key + Copy + Owned, P: Policy<Kind>>(
   jobs: [Job<Kind>],
   turn: Length,
 ) -> List<Delay> fails ClockOverflow {
+  claim fails == outlast_the_clock(jobs)
   claim if succeeds { result.size == jobs.size }
 
   var tasks = in_arrival_order(jobs)
+  proof order_is_ignored(jobs, tasks)
   if not ends_in_time(tasks) { fail ClockOverflow {} }
 
   var delays = List.filled(jobs.size, Delay { wait: 0, longest_pause: 0 }), arrived = 0, now = 0
@@ -60,22 +73,42 @@ pub fn play<Kind: Key + Copy + Owned, P: Policy<Kind>>(
 
 // Jobs that arrive together stay in the order that they were listed.
 fn in_arrival_order<Kind: Key + Copy + Owned>(jobs: [Job<Kind>]) -> List<Progress> {
+  claim are_arrivals(result, jobs)
+
   var tasks = List.filled_by(jobs.size, job => {
     Progress { job, remaining: jobs[job].size, ready_since: jobs[job].arrival }
   })
 
+  spec unsorted = tasks
+  prove every at, job in jobs {
+    unsorted[at].ready_since == job.arrival and unsorted[at].remaining == job.size
+  }
+
   tasks.sort_by_int(task => task.ready_since)
+  prove every time: Int { remaining_from(tasks, time) == work_from(jobs, time) } by {
+    same_work(jobs, unsorted, time)
+    prove remaining_from(tasks, time) == remaining_from(unsorted, time)
+  }
+
   tasks
 }
 
 // The server never idles while there's work, so it's done at the same time under any policy.
 fn ends_in_time(tasks: [Progress]) -> Bool {
+  proved require every task in tasks { task.ready_since >= 0 and task.remaining >= 1 }
+  claim result == every first in 0..tasks.size { end_from(tasks, first, tasks.size) <= max_ticks }
+
   var end = 0
-  for task in tasks {
+  for at, task in tasks {
+    invariant 0 <= end <= max_ticks and end == end_of_first(tasks, at)
+
+    proof latest_end(tasks, at + 1)
+    proof ends_only_grow(tasks, at + 1)
     end = max(end, task.ready_since) + task.remaining
     if end > max_ticks { return false }
   }
 
+  proof latest_end(tasks, tasks.size)
   true
 }
 
