@@ -102,25 +102,58 @@ its kind. A simulation plays every turn, so give large sizes a large `turn`. Com
 jobs, at 105 million turns for each policy, takes 12 s and 800 MB.
 
 ## What's proved
+**The scheduler**
+- `dispatch` starts the ready task with the highest index, or the longest waiter if any task has
+  passed the limit. Ties go to the task that became ready first. The index is the one in the kind's
+  current table, at the service that the task has had. So a decision depends on nothing else, and no
+  call can tell the scheduler an unfinished task's size.
+- `dispatch` returns none only if nothing is ready, and a task that has passed the limit is never
+  overtaken by one that began to wait after it.
+- No task is lost or repeated. `submit` and `preempt` put their task at the back of the line, and
+  `dispatch` takes out just the one that runs. A task keeps its id and kind, and its service is the
+  length of its turns.
+- `finish` counts the task once, under its own kind, at its service or one tick, whichever is more.
+  It rebuilds that kind's table from the whole histogram if that has grown by a sixteenth. Nothing
+  else changes a histogram or a table.
+- A call is refused exactly when it's out of order or the clock went back, and then nothing changes.
+- Those four calls always end, and `dispatch` and `preempt` never panic.
+
+**Indexes and tables**
 - Comparing two indexes gives the exact answer for any integers, and never overflows. Indexes can't
   beat each other in a circle.
+- A table gives the true Gittins index of its histogram at every amount of service below the largest
+  size: some stopping point gives that ratio, and none gives a higher one. From there on it gives
+  1 / (service + 1).
+- Building a table ends without overflow for any histogram, with at most two rows for each size.
 - Adding a size to a histogram raises that size's count by one and no other, and its totals stay
   right. It's refused, with no change, exactly when the total work would overflow.
-- A scheduler refuses a call exactly when it's out of order or the clock went back, and then nothing
-  changes.
-- If a task is at the front of the line, `dispatch` starts some task, and it starts that one if it
-  has passed the limit. That the front is the longest waiter is only tested.
-- `finish` counts the running task once, in one histogram, at the service on its record, and
-  `preempt` teaches nothing. That a task keeps its kind and service while it waits is only tested.
 
-The scheduler's proofs are checked for kinds that are Ints. They cover calls that return, and some of
-the package's list lookups and sums are only checked at run time.
+**Comparisons**
+- Under each policy, the number of jobs, the total wait and the longest pause are those of the jobs'
+  delays, overall and for each kind. The delays themselves are only tested.
+- `compare` is refused exactly when the jobs couldn't all be done by `max_ticks`.
+
+The proofs about a scheduler or a comparison are checked for kinds that are Ints. Those about
+`submit`, `finish` and `compare` cover the calls that don't panic. All of them assume that Stet's
+standard library keeps its claims, and that memory doesn't run out. The definitions to read are
+`is_next` in src/scheduler.stet, `is_gittins_index` in src/index_table.stet and `sums_up` in
+src/comparison.stet. The lemmas are in src/proofs/.
+
+## What's checked at run time
+These would panic, and not give a wrong answer.
+- The sums and lookups that are written in `submit` and `finish` themselves, such as the next id and
+  a histogram's total work. Those two can't overflow in fewer than 2^62 tasks.
+- The sums and lookups in a simulation and its totals, and that it calls the scheduler in order.
 
 ## What's only tested
-- Tables give the Gittins index, against its definition at every tick for small sizes, and at the
-  ends of every row for sizes up to 2^59.
-- The highest index runs, and no task is lost. Each decision is compared with a plain scheduler's.
-- Both policies' waits agree with a plain simulation that goes a tick at a time.
+- Each job's delay, and so that both policies get the same jobs and turns. Delays agree with a plain
+  simulation that goes a tick at a time, for up to 59 jobs of 12 kinds. With times near 2^60, the
+  tests only check that the server catches up when one that never idles would.
 - No simulated pause outlasts the limit by more than one turn for each other job.
-- Making a job longer changes no job that ended before it. The scheduler also has no call that could
-  tell it an unfinished task's size.
+- In a simulation, making a job longer changes no job that ended before it.
+- The scheduler that a comparison returns has counted every job.
+- `mean`, the text of `report`, which `Misuse` a refusal gives, and that a drained line gives back
+  its memory.
+
+Tests also compare tables with the definition, and every decision with a plain scheduler's, for up
+to 300 kinds, queues of 300 and clocks past 2^60. test/backlog.stet drains 200,000 tasks.
