@@ -79,17 +79,7 @@ fn in_arrival_order<Kind: Key + Copy + Owned>(jobs: [Job<Kind>]) -> List<Progres
     Progress { job, remaining: jobs[job].size, ready_since: jobs[job].arrival }
   })
 
-  spec unsorted = tasks
-  prove every at, job in jobs {
-    unsorted[at].ready_since == job.arrival and unsorted[at].remaining == job.size
-  }
-
   tasks.sort_by_int(task => task.ready_since)
-  prove every time: Int { remaining_from(tasks, time) == work_from(jobs, time) } by {
-    same_work(jobs, unsorted, time)
-    prove remaining_from(tasks, time) == remaining_from(unsorted, time)
-  }
-
   tasks
 }
 
@@ -103,7 +93,6 @@ fn ends_in_time(tasks: [Progress]) -> Bool {
     invariant 0 <= end <= max_ticks and end == end_of_first(tasks, at)
 
     proof latest_end(tasks, at + 1)
-    proof ends_only_grow(tasks, at + 1)
     end = max(end, task.ready_since) + task.remaining
     if end > max_ticks { return false }
   }

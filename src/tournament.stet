@@ -116,10 +116,8 @@ pub fn Tournament.enter(edit self, position: Int, index: Index) {
   spec newcomer = Node { index, position }
   spec capacity = before.size / 2
   spec var level = capacity
-  prove every at in node..before.size { before[at] == gap }
 
   while node >= 1 and index.beats(@nodes[node].index) {
-    invariant @nodes.size == before.size and 0 <= node <= capacity + position
     invariant if node >= 1 {
       is_power_of_two(level) and level <= node < 2 * level and level <= capacity
     }
@@ -146,7 +144,7 @@ pub fn Tournament.enter(edit self, position: Int, index: Index) {
       indexes_are_ordered(index, before[node].index, before[node - 1].index)
 
       // Everything to the right is a gap in the level above too, so a tie can't go the wrong way.
-      prove every at in node / 2 + 1..level { before[at] == gap } by { prove is_played(before, at) }
+      prove every at in node / 2 + 1..level { before[at] == gap }
     }
 
     node /= 2

@@ -16,6 +16,7 @@ proof fn front_decides<Kind: Key + Copy + Owned>(scheduler: Scheduler<Kind>, now
     }
   }
 
+  // The line ranks by the indexes that it has stored, and those are the tables' own.
   prove every at, task in scheduler.ready() { scheduler.index_of(task) == waiters[at].index }
 }
 

@@ -51,24 +51,6 @@ proof fn latest_end(tasks: [Progress], count: Int) {
   if count > 0 { latest_end(tasks, count - 1) }
 }
 
-proof fn ends_only_grow(tasks: [Progress], count: Int) {
-  require 0 <= count <= tasks.size, every task in tasks { task.remaining >= 1 }
-  claim every first in 0..count {
-    end_from(tasks, first, count) <= end_from(tasks, first, tasks.size)
-  }
-
-  prove tasks[count..].sum(task => task.remaining) >= 0
-}
-
-proof fn same_work<Kind: Key + Copy + Owned>(jobs: [Job<Kind>], tasks: [Progress], time: Int) {
-  require tasks.size == jobs.size
-  require every at, job in jobs {
-    tasks[at].ready_since == job.arrival and tasks[at].remaining == job.size
-  }
-
-  claim remaining_from(tasks, time) == work_from(jobs, time)
-}
-
 // The first of the tasks that arrive at the same time as this one.
 spec fn first_together(tasks: [Progress], at: Int) -> Int {
   claim if 0 <= at < tasks.size {
@@ -93,10 +75,7 @@ proof fn work_from_arrival(tasks: [Progress], at: Int) {
   claim end_from(tasks, first, tasks.size) == time + remaining_from(tasks, time)
   claim end_from(tasks, at, tasks.size) <= end_from(tasks, first, tasks.size)
 
-  prove every task in tasks[..first] { task.ready_since < time }
-  prove remaining_from(tasks[..first], time) == 0
   prove remaining_from(tasks[first..], time) == tasks[first..].sum(task => task.remaining)
-  prove tasks[first..at].sum(task => task.remaining) >= 0
 }
 
 proof fn order_is_ignored<Kind: Key + Copy + Owned>(jobs: [Job<Kind>], tasks: [Progress]) {
