@@ -156,4 +156,4 @@ These would panic, and not give a wrong answer.
   its memory.
 
 Tests also compare tables with the definition, and every decision with a plain scheduler's, for up
-to 300 kinds, queues of 300 and clocks past 2^60. test/backlog.stet drains 200,000 tasks.
+to 300 kinds, queues of 300 and clocks near 2^60. test/backlog.stet drains 200,000 tasks.
