@@ -31,6 +31,17 @@ test "the report has a row for each kind" {
   ]
 }
 
+test "the report's mean is right even where a float can't hold it" {
+  size = each((1 << 53) + 1, max_ticks - 1)
+  jobs: List<Job<Text>> = [
+    Job { kind: "report", arrival: 0, size },
+    Job { kind: "check", arrival: 0, size: 1 },
+  ]
+
+  check_row = compare(jobs, max_ticks, turn: size).report(kind => kind).lines()[3].words().list()
+  expect check_row[..4].join(" ") == "check 1 {size}.0 {size}.0"
+}
+
 test "both policies get the caller's turn, and the scheduler gets the limit" {
   results = compare(five_jobs(), waiting_limit: 0, turn: 4)
   expect results.round_robin.delays.map(delay => delay.wait) == [0, 0, 6, 8, 7]
