@@ -116,6 +116,44 @@ test "a comparison agrees with a plain simulation, by job, by kind and overall" 
   }
 }
 
+// The cell is `total / job_count` to the nearest tenth.
+fn expect_mean(cell: Str, waits: Waits) {
+  (whole, tenth) = cell.cut('.')
+  expect tenth?.size == 1
+  tenths = i128.parse("{whole}{tenth else ""}")
+  expect 2 * (tenths * waits.job_count - 10 * waits.total).abs() <= waits.job_count
+}
+
+fn expect_row(line: Str, name: Str, gittins: Waits, round_robin: Waits) {
+  cells = line.words().list()
+  expect cells.size == 6 and cells[0] == name and cells[1] == gittins.job_count.with_commas()
+  expect_mean(cells[2], gittins)
+  expect_mean(cells[3], round_robin)
+  expect cells[4] == gittins.longest_pause.with_commas()
+  expect cells[5] == round_robin.longest_pause.with_commas()
+}
+
+test "every number in the report is true, on a clock of any scale" (seed: u32, limit: SmallLimit) {
+  unit = each(1, 1 << 31, 1 << 51)
+  jobs = draw_jobs(seed, unit)
+  if jobs.is_empty() { return }  // There's no mean, and that has its own test.
+
+  results = compare(jobs, limit * unit, turn: unit)
+  kinds = results.gittins.by_kind.keys()
+  lines = results.report(kind => "{kind}").lines()
+  expect lines.size == kinds.size + 3
+  for at, kind in kinds {
+    expect_row(
+      lines[2 + at],
+      "{kind}",
+      results.gittins.by_kind[kind],
+      results.round_robin.by_kind[kind],
+    )
+  }
+
+  expect_row(lines[2 + kinds.size], "all", results.gittins.overall, results.round_robin.overall)
+}
+
 // Returns the times at which a server that never idles with work to do has just caught up.
 fn catch_up_times(jobs: [Job<Int>]) -> List<Int> {
   var times = List<Int>()
