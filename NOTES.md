@@ -32,3 +32,4 @@
 - In a simulation, jobs that arrive together get in line in the order that they were listed, and
   ahead of a task whose turn ends at that tick. Switching tasks takes no time.
 - A simulation whose jobs wouldn't all be done by `max_ticks` fails before it starts.
+- A report gives each mean wait to the nearest tenth of a tick, and rounds a half up.

@@ -42,6 +42,16 @@ test "the report's mean is right even where a float can't hold it" {
   expect check_row[..4].join(" ") == "check 1 {size}.0 {size}.0"
 }
 
+test "a mean that's halfway between two tenths is rounded up" {
+  (wait, expected) = each((1, "0.1"), (3, "0.2"), (5, "0.3"), (19, "1.0"))
+
+  // Of twenty jobs, only the second has to wait.
+  var jobs = List.filled_by(20, at => Job<Int> { kind: 0, arrival: 100 * at, size: wait })
+  jobs[1].arrival = 0
+  last_row = compare(jobs, max_ticks, turn: wait).report(_ => "job").lines()[3].words().list()
+  expect last_row[..4].join(" ") == "all 20 {expected} {expected}"
+}
+
 test "both policies get the caller's turn, and the scheduler gets the limit" {
   results = compare(five_jobs(), waiting_limit: 0, turn: 4)
   expect results.round_robin.delays.map(delay => delay.wait) == [0, 0, 6, 8, 7]

@@ -43,7 +43,7 @@ pub fn compare<Kind: Key + Copy + Owned>(
   }
 }
 
-// Returns the mean wait in ticks, or none if there are no jobs.
+// Returns the mean wait in ticks, or none if there are no jobs. For an exact ratio, use the fields.
 pub fn Waits.mean(self) -> F64? {
   if @job_count == 0 { none } else { F64(@total) / F64(@job_count) }
 }
@@ -67,11 +67,18 @@ fn row(name: Str, gittins: Waits, round_robin: Waits) -> List<Text> {
   [
     name,
     gittins.job_count.with_commas(),
-    gittins.mean()?.to_fixed(1) else "-",
-    round_robin.mean()?.to_fixed(1) else "-",
+    mean_text(gittins),
+    mean_text(round_robin),
     gittins.longest_pause.with_commas(),
     round_robin.longest_pause.with_commas(),
   ]
+}
+
+// Rounds to the nearest tenth in integers, since a float doesn't have all of a long wait's digits.
+fn mean_text(waits: Waits) -> Text {
+  if waits.job_count == 0 { return "-" }
+  tenths = waits.total.mul_div(10, waits.job_count, :half_up) else panic("a mean fits the clock")
+  "{tenths / 10}.{tenths % 10}"
 }
 
 fn outcome_of<Kind: Key + Copy + Owned>(
