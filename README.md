@@ -147,8 +147,8 @@ These would panic, and not give a wrong answer.
 
 ## What's only tested
 - Each job's delay, and so that both policies get the same jobs and turns. Delays agree with a plain
-  simulation that goes a tick at a time, for up to 59 jobs of 12 kinds. With times near 2^60, the
-  tests only check that the server catches up when one that never idles would.
+  simulation for up to 59 jobs of 12 kinds. It goes a tick at a time for small times, and a turn at
+  a time for those up to about 2^60.
 - No simulated pause outlasts the limit by more than one turn for each other job.
 - In a simulation, making a job longer changes no job that ended before it.
 - The scheduler that a comparison returns has counted every job.

@@ -1,5 +1,5 @@
 import random
-import ./src/plain { plain_delays }
+import ./src/plain { plain_delays, plain_delays_by_turn }
 
 // The first two teach the scheduler. Then a check arrives behind two reports.
 fn five_jobs() -> List<Job<Text>> {
@@ -121,9 +121,23 @@ test "a comparison agrees with a plain simulation, by job, by kind and overall" 
   expect_totals(jobs, results.gittins)
   expect_totals(jobs, results.round_robin)
   for job in jobs {
+    expect results.learned.histogram(job.kind).task_count
+      == results.gittins.by_kind[job.kind].job_count
     expect results.learned.histogram(job.kind).count(job.size)
       == jobs.count(other => other.kind == job.kind and other.size == job.size)
   }
+}
+
+test "each delay agrees with a plain simulation on a clock of any scale" (
+  seed: u32,
+  turns: SmallTurn,
+  limit: SmallLimit,
+) {
+  unit = each(1000, 1 << 31, 1 << 51)
+  jobs = draw_jobs(seed, unit)
+  results = compare(jobs, limit * unit, turns * unit)
+  expect results.gittins.delays == plain_delays_by_turn(jobs, turns * unit, limit * unit)
+  expect results.round_robin.delays == plain_delays_by_turn(jobs, turns * unit, -1)
 }
 
 // The cell is `total / job_count` to the nearest tenth.

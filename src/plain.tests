@@ -106,3 +106,35 @@ pub fn plain_delays(jobs: [Job<Int>], turn: Int, waiting_limit: Int) -> List<Del
 
   delays
 }
+
+// Goes one turn at a time, so it suits a clock with too many ticks to count. A wait is worked out
+// from when the job ends.
+pub fn plain_delays_by_turn(jobs: [Job<Int>], turn: Int, waiting_limit: Int) -> List<Delay> {
+  var model = PlainScheduler { waiting_limit }, unfinished: PlainTask? = none, now = 0
+  var delays = List.filled(jobs.size, Delay { wait: 0, longest_pause: 0 })
+  var to_come = List.filled_by(jobs.size, id => (Int(jobs[id].arrival), id)).sorted()
+  loop {
+    while to_come.first() is some((arrival, id)) and arrival <= now {
+      model.ready.push(PlainTask { id, kind: jobs[id].kind, service: 0, ready_since: arrival })
+      _ = to_come.remove(0)
+    }
+
+    if unfinished.take() is some(task) { model.ready.push(task) }
+    task = model.take_next(now) else {
+      now = to_come.first()?.0 else return delays
+      continue
+    }
+
+    job = jobs[task.id]
+    edit delay = delays[task.id]
+    delay.longest_pause = max(delay.longest_pause, now - task.ready_since)
+    service = min(task.service + turn, job.size)
+    now += service - task.service
+    if service < job.size {
+      unfinished = PlainTask { ..task, service, ready_since: now }
+    } else {
+      delay.wait = now - job.arrival - job.size
+      model.learn(job.kind, job.size)
+    }
+  }
+}
