@@ -49,8 +49,11 @@ fn main() {
 
 The first four fail with a `Misuse` if they're out of order, or if the clock goes back. Times run
 from 0 to `max_ticks`, which is 2^62 - 1. The waiting limit is on the time since a task arrived or
-last ran, and `max_ticks` turns it off. To get indexes without a scheduler, `add` sizes to a
-`Histogram.new()`, and read `IndexTable.new(histogram).at(service)`. NOTES.md has the finer rules.
+last had a turn, and `max_ticks` turns it off. Even a turn of no ticks counts, so let a task do some
+work before you `preempt` it, or it can starve.
+
+To get indexes without a scheduler, `add` sizes to a `Histogram.new()`, and read
+`IndexTable.new(histogram).at(service)`. NOTES.md has the finer rules.
 
 ## Comparing with round-robin
 ```stet

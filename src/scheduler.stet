@@ -73,7 +73,7 @@ pub type Scheduler<Kind: Key + Copy + Owned> {
       + @records.sum(record => record.histogram.task_count)
   claim every method { @waiting_limit == old @waiting_limit }
 
-// A task that has gone more than `waiting_limit` ticks without service goes ahead of the indexes.
+// A task that has gone more than `waiting_limit` ticks without a turn goes ahead of the indexes.
 pub fn Scheduler.new(waiting_limit: Ticks) -> Scheduler<Kind> {
   claim result.waiting_limit == waiting_limit and result.latest == 0
   claim result.next_id == 0 and result.records.size == 0

@@ -45,6 +45,15 @@ test "a task goes first once it has passed the limit, and not when it has only r
   expect scheduler.dispatch(112) == check
 }
 
+test "a turn of no ticks also starts a task's wait over" {
+  var scheduler = taught(10)
+  report = scheduler.submit(:report, 100)
+  expect scheduler.dispatch(111) == report
+  check = scheduler.submit(:check, 111)
+  scheduler.preempt(111)
+  expect scheduler.dispatch(111) == check
+}
+
 test "of several that have passed the limit, the longest waiter goes first" {
   var scheduler = taught(10)
   report = scheduler.submit(:report, 100)
