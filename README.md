@@ -101,8 +101,9 @@ however large the sizes are. These times are from bench/main.stet, and include l
 | 1,000,000 ready tasks, submitted before anything is learned | 1,250 ns |
 
 These are means. A `finish` that rebuilds a table takes time for each size and each waiting task of
-its kind. A simulation plays every turn, so give large sizes a large `turn`. Comparing ten million
-jobs, at 105 million turns for each policy, takes 12 s and 800 MB.
+its kind, so a million jobs of one kind that arrive together, all of different sizes, take about
+20 s to compare. A simulation plays every turn, so give large sizes a large `turn`. Comparing ten
+million jobs, at 105 million turns for each policy, takes 12 s and 800 MB.
 
 ## What's proved
 **The scheduler**
@@ -144,6 +145,9 @@ src/comparison.stet. The lemmas are in src/proofs/.
 
 ## What's checked at run time
 These would panic, and not give a wrong answer.
+- That arguments are in range, which the proofs take as given. A time or a limit runs from 0 to
+  `max_ticks`, so a negative time isn't a `Misuse`. A size, a turn or an index's work is at least 1,
+  an index's finishes aren't negative, and a table's service runs from 0 to 2^63 - 2.
 - The sums and lookups that are written in `submit` and `finish` themselves, such as the next id and
   a histogram's total work. Those two can't overflow in fewer than 2^62 tasks.
 - The sums and lookups in a simulation and its totals, and that it calls the scheduler in order.
@@ -155,8 +159,8 @@ These would panic, and not give a wrong answer.
 - No simulated pause outlasts the limit by more than one turn for each other job.
 - In a simulation, making a job longer changes no job that ended before it.
 - The scheduler that a comparison returns has counted every job.
-- `mean`, the text of `report`, which `Misuse` a refusal gives, and that a drained line gives back
-  its memory.
+- `mean`, the text and numbers of `report`, which `Misuse` a refusal gives, and that a drained line
+  shrinks its tree.
 
 Tests also compare tables with the definition, and every decision with a plain scheduler's, for up
 to 300 kinds, queues of 300 and clocks near 2^60. test/backlog.stet drains 200,000 tasks.
