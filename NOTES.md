@@ -1,21 +1,7 @@
 # Notes
 
 ## Open questions about the spec
-- **What does the waiting limit measure?** Here it's the time since a task arrived or last ran, and
-  a task that has passed it gets one turn. So it limits each pause, and not a job's whole wait: with
-  a limit of 500 and turns of a tick, a 200-tick report behind a steady stream of checks waits about
-  100,000 ticks. If it were the time since arrival, every old report would run to its end, and a
-  busy server would become first come, first served.
-- **Should a turn of no ticks start a task's wait over?** Here it does, since on a coarse clock the
-  task may have done real work. But a caller that preempts on every arrival, even in the tick of the
-  dispatch, can then keep a task from ever being served. The alternative is for such a task to keep
-  its place and its wait, which would let it hold the server until the clock next moves.
-- **What's the index of a task that's longer than any of its kind so far, or of a new kind?** The
-  histogram says nothing about it. Here it's 1 / (service + 1), which guesses that the task needs
-  about as much again as it has had. An index of 0 would keep a new kind from being tried.
-- **How soon must a finished task count?** Here it's in the histogram at once, and a kind's table
-  is rebuilt whenever its histogram has grown by a sixteenth. That's after each of its first 17
-  tasks, and less often later, so that a dispatch stays cheap on a long queue.
+None.
 
 ## Rules that must always hold
 1. The ready task with the highest index runs, unless some task has passed the waiting limit. Then
@@ -23,19 +9,45 @@
 2. No decision depends on how much work a task really has left.
 3. Indexes are compared exactly, however large their integers are.
 4. A table gives the true Gittins index of its histogram, at every amount of service.
-5. Every finished task is counted once, under its own kind, at the size that it had.
+5. Every finished task is counted once, under its own kind, at the size that it had. Only a memory
+   makes a histogram forget one.
 6. No task is lost or kept from having turns, and the server never idles while one is ready.
 7. The comparison is fair: both policies get the same jobs and turns, and waits are measured alike.
+8. With a memory of M, a kind's histogram is exactly its last M finished tasks, or all of them if
+   there are fewer, counting those that it started with.
+9. Saving and starting again with the same memory loses no task held, invents none, and keeps the
+   order in which they'll be forgotten.
+10. No saved learning that's accepted can make a later call overflow or panic.
 
 ## Other rules
+- The waiting limit measures the time since a task arrived or last ran, and a task that has passed
+  it gets one turn. So it limits each pause, and not a job's whole wait.
+- A turn of no ticks starts a task's wait over, like any other turn.
 - A task has passed the limit when its current pause is longer than that, and not when it's equal.
 - If indexes tie, the longer waiter runs. If their pauses tie too, it's the one that became ready in
   the earlier call.
 - The scheduler never cuts a turn short, for an arrival or for the limit. Both take effect at the
   next dispatch.
 - A task that finishes with no service on the clock counts as one tick.
+- A task of a new kind, or one whose service has reached the largest size in its kind's table, has
+  the index 1 / (service + 1). That's so even if larger sizes were once known.
+- A finished task is in its kind's histogram at once. The kind's table is rebuilt when the tasks
+  that have finished since its last build number at least a sixteenth of those it was built from.
 - When a table is rebuilt, the waiting tasks of its kind get their new indexes at once.
-- Histograms never forget, so an old task counts as much as a recent one.
+- A memory runs from 1 to `max_ticks`, and each kind has that many places of its own. Every task
+  that's held counts the same, however old. With no memory, nothing is forgotten.
+- Space goes with the tasks held, and not with the memory or with all that ever finished.
+- Saving is allowed at any moment, and changes nothing. It holds nothing of unfinished tasks, so it
+  leaves out a kind of which none has finished.
+- A scheduler that starts from saved learning has its own limit and memory, and no tasks. Its clock
+  and ids start at 0, and every table is built afresh. It keeps each kind's newest tasks, as many as
+  its memory allows.
+- A scheduler with a memory refuses learning that was saved without one, even if that's empty. A
+  scheduler with no memory keeps no order, even if it started from learning that had one.
+- Saved learning is refused whole if it's cut short or malformed, has a size or a count below 1, has
+  a kind twice, or has a kind whose sizes add up to more than 2^61. That goes for the tasks that a
+  smaller memory would drop too. Two bins of one size are malformed.
+- In a comparison, a memory and saved learning apply only to the Gittins side.
 - In a simulation, jobs that arrive together get in line in the order that they were listed, and
   ahead of a task whose turn ends at that tick. Switching tasks takes no time.
 - A simulation whose jobs wouldn't all be done by `max_ticks` fails before it starts.
