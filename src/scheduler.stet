@@ -4,8 +4,8 @@ part proofs/scheduler
 
 import ./histogram { Histogram }
 import ./index { Index }
-import ./index_table { IndexTable }
 import ./line { Line, Task, Waiter, is_first_highest }
+import ./record { Record }
 
 // This is half of what an Int holds, so two times can always be added. In nanoseconds it's 146
 // years.
@@ -13,9 +13,6 @@ pub const max_ticks = (1 << 62) - 1
 
 // A time or a length of time, in whatever unit the caller's clock counts.
 pub type Ticks = Int where 0 <= it <= max_ticks
-
-// A kind's table is rebuilt when its histogram has grown by one part in this many.
-const relearn_share = 16
 
 // Why a call was refused. A refused call changes nothing.
 pub type Misuse = clock_went_back | already_running | nothing_running
@@ -29,9 +26,6 @@ Misuse is Shown {
     }
   }
 }
-
-// What's been learned about one kind. The table was built from its first `learned_count` tasks.
-type Record { histogram: Histogram, table: IndexTable, learned_count: Int }
 
 type Turn { task: Task, start: Ticks }
 
@@ -48,7 +42,6 @@ pub type Scheduler<Kind: Key + Copy + Owned> {
   // Each kind has a record of its own.
   claim @kind_numbers.size == @records.size
   claim every at, entry in @kind_numbers.entry_list() { entry.value == at }
-  claim every record in @records { record.is_recent() }
   // A waiting task is ranked by its kind's table as it is now, at the service that it has had.
   claim every waiter in @line.waiters() {
     is_known(waiter.task, @records.size, @next_id, @latest)
@@ -255,13 +248,11 @@ pub fn Scheduler.finish(edit self, now: Ticks) fails Misuse {
   edit record = @records[task.kind_number]
 
   // A task that was too quick for the clock still took some work, so it counts as one tick.
-  record.histogram.add(max(task.service, 1)) catch _ {
+  is_rebuilt = record.learn(max(task.service, 1)) catch _ {
     panic("turns don't overlap, so their total is at most the clock plus a tick for each task")
   }
 
-  if record.is_stale() {
-    record.table = IndexTable(record.histogram)
-    record.learned_count = record.histogram.task_count
+  if is_rebuilt {
     @line.reindex(task.kind_number, service => record.table.at(service))
   }
 }
@@ -316,15 +307,6 @@ fn make_ready(edit line: Line, records: [Record], task: Task) {
   line.join(task, records[task.kind_number].table.at(task.service))
 }
 
-fn Record.new() -> Record {
-  histogram = Histogram.new()
-  Record { table: IndexTable(histogram), histogram, learned_count: 0 }
-}
-
-fn Record.is_stale(self) -> Bool {
-  @histogram.task_count - @learned_count >= @learned_count.ceil_div(relearn_share)
-}
-
 spec fn size_at_end(turn: Turn, now: Int) -> Int { max(turn.task.service + now - turn.start, 1) }
 
 // The waiting tasks, from the front of the line to the back.
@@ -362,14 +344,6 @@ spec fn Scheduler.is_next(self, at: Int, now: Int) -> Bool {
       and not other.beats(chosen)
       and if place < at { chosen.beats(other) }
   }
-}
-
-// The table is built from some of the kind's own tasks, and the rest are under a sixteenth as many.
-spec fn Record.is_recent(self) -> Bool {
-  @table.bins.sum(bin => bin.count) == @learned_count
-    and (every bin in @table.bins { bin.count <= @histogram.count(bin.size) })
-    and @learned_count <= @histogram.task_count
-    and (@histogram.task_count == 0 or 16 * @histogram.task_count < 17 * @learned_count)
 }
 
 spec fn is_known(task: Task, kind_count: Int, next_id: Int, latest: Int) -> Bool {
