@@ -13,6 +13,7 @@ import ./src/simulation
 pub type Scheduler<Kind: Key + Copy + Owned> = scheduler.Scheduler<Kind>
 pub type Misuse = scheduler.Misuse
 pub type Ticks = scheduler.Ticks
+pub type Memory = scheduler.Memory
 pub const max_ticks = scheduler.max_ticks
 
 pub type Index = index.Index

@@ -42,6 +42,18 @@ pub fn Histogram.add(edit self, size: Int) fails TooMuchWork {
   @counts.get_or_insert(size, 0) += 1
 }
 
+// Forgets one task of this size.
+internal fn Histogram.remove(edit self, size: Int) {
+  proved require @count(size) >= 1
+  claim @count(size) == (old self).count(size) - 1
+  claim every other: Int { other == size or @count(other) == (old self).count(other) }
+
+  @total_work -= size
+  @task_count -= 1
+  edit count = @counts[size]
+  if count > 1 { count -= 1 } else { _ = @counts.swap_remove(size) }
+}
+
 // Returns how many tasks took exactly `size` ticks.
 pub fn Histogram.count(self, size: Int) -> Int { @counts.get(size) else 0 }
 
@@ -61,6 +73,13 @@ pub fn Histogram.bins(self) -> List<Bin> {
   bins.sort_by_int(bin => bin.size)
   proof permutation_distinct(unsorted, bins, bin => bin.size)
   bins
+}
+
+// The histogram has a task for each size in the list, and no others.
+pub spec fn Histogram.holds(self, sizes: [Int]) -> Bool {
+  @task_count == sizes.size
+    and @total_work == sizes.sum()
+    and every size: Int { @count(size) == sizes.count_of(size) }
 }
 
 // The list has each of the histogram's sizes once, in order, with its count.

@@ -39,12 +39,15 @@ pub fn plain_index(sizes: [Int], service: Int) -> Ratio {
 pub data PlainTask { id: Int, kind: Int, service: Int, ready_since: Int }
 
 // The scheduler's rules, from SPEC.md and NOTES.md. `ready` is in the order that the tasks began to
-// wait. For each kind, `finished` has all the sizes and `learned` has those that the indexes use.
+// wait. For each kind, `finished` has the sizes that are held, oldest first, `learned` has those
+// that the indexes use, and `since` counts the tasks that have finished since those were taken.
 pub data PlainScheduler {
   waiting_limit: Int,
+  memory: Int? = none,
   ready: List<PlainTask> = [],
   finished: Map<Int, List<Int>> = Map(),
   learned: Map<Int, List<Int>> = Map(),
+  since: Map<Int, Int> = Map(),
 }
 
 pub fn PlainScheduler.take_next(edit self, now: Int) -> PlainTask? {
@@ -66,7 +69,12 @@ pub fn PlainScheduler.learn(edit self, kind: Int, size: Int) {
   edit finished = @finished.get_or_insert(kind, [])
   edit learned = @learned.get_or_insert(kind, [])
   finished.push(max(size, 1))
-  if 16 * finished.size >= 17 * learned.size { learned = copy finished }
+  if @memory is some(memory) and finished.size > memory { _ = finished.remove(0) }
+  @since.increment(kind)
+  if 16 * @since[kind] >= learned.size {
+    learned = copy finished
+    @since[kind] = 0
+  }
 }
 
 // Goes one tick at a time, and has every ready task count that tick. With a limit of -1, every task

@@ -2,26 +2,58 @@
 
 import ./histogram { Histogram, TooMuchWork }
 import ./index_table { IndexTable }
+import ./scheduler { Memory }
 
-// A kind's table is rebuilt when its histogram has grown by one part in this many.
+// A table is rebuilt when the new tasks number one for every this many that it was built from.
 const relearn_share = 16
 
-// The table was built from the first `learned_count` tasks.
+// With a memory, `order` has the histogram's sizes, oldest first. The table was built from
+// `learned_count` tasks, and `new_count` have finished since. Only proofs see `finished`, which has
+// the size of every task that was learned, in order.
 pub type Record {
+  pub readonly memory: Memory?,
   pub readonly histogram: Histogram,
+  pub readonly order: Deque<Int>,
   pub readonly table: IndexTable,
   pub readonly learned_count: Int,
+  pub readonly new_count: Int,
+  pub readonly finished: ProofOnly<List<Int>>,
 }
-  // The table is built from some of the kind's own tasks, and the rest are under a sixteenth as
-  // many.
+  // With a memory, the histogram is exactly the newest tasks.
+  claim if @memory is some(memory) {
+    @order.items() == newest(@finished, memory) and @histogram.holds(@order.items())
+  } else {
+    @order.size == 0
+  }
+  // The table is built from the kind's own tasks, and those since are under a sixteenth as many.
   claim @table.bins.sum(bin => bin.count) == @learned_count
-  claim every bin in @table.bins { bin.count <= @histogram.count(bin.size) }
-  claim @learned_count <= @histogram.task_count
-  claim @histogram.task_count == 0 or 16 * @histogram.task_count < 17 * @learned_count
+  claim 0 <= @new_count <= @finished.size
+  claim @histogram.task_count == 0 or 16 * @new_count < @learned_count
+  claim if @memory is some(memory) {
+    then = newest(@finished[..@finished.size - @new_count], memory)
+    @learned_count == then.size
+      and every bin in @table.bins { bin.count == then.count_of(bin.size) }
+  } else {
+    @learned_count + @new_count == @histogram.task_count
+      and every bin in @table.bins { bin.count <= @histogram.count(bin.size) }
+  }
 
-pub fn Record.new() -> Record {
+// The last `count` sizes, or all of them if there are fewer.
+pub spec fn newest(sizes: [Int], count: Int) -> [Int] {
+  if 0 <= count < sizes.size { sizes[sizes.size - count..] } else { sizes }
+}
+
+pub fn Record.new(memory: Memory?) -> Record {
   histogram = Histogram.new()
-  Record { table: IndexTable(histogram), histogram, learned_count: 0 }
+  Record {
+    memory,
+    table: IndexTable(histogram),
+    histogram,
+    order: Deque(),
+    learned_count: 0,
+    new_count: 0,
+    finished: proof_only([]),
+  }
 }
 
 // Counts a task that finished after `size` ticks. Returns true if that rebuilt the table.
@@ -29,11 +61,27 @@ pub fn Record.learn(edit self, size: Int) -> Bool fails TooMuchWork {
   require size >= 1
 
   @histogram.add(size)
-  if @histogram.task_count - @learned_count < @learned_count.ceil_div(relearn_share) {
-    return false
+  @finished = proof_only(@finished + [size])
+  if @memory is some(memory) {
+    if @order.size == memory and @order.pop_front() is some(oldest) { @histogram.remove(oldest) }
+    @order.push_back(size)
   }
+
+  @new_count += 1
+  if @new_count < @learned_count.ceil_div(relearn_share) { return false }
 
   @table = IndexTable(@histogram)
   @learned_count = @histogram.task_count
+  @new_count = 0
   true
+}
+
+// Returns true if the next task to be learned will push this size out.
+pub spec fn Record.forgets_next(self, size: Int) -> Bool {
+  @order.size == @memory and @order.items().first() == size
+}
+
+// The table is built from the whole histogram, as it is now.
+pub spec fn Record.is_fresh(self) -> Bool {
+  @histogram.has_bins(@table.bins) and @learned_count == @histogram.task_count and @new_count == 0
 }

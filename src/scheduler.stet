@@ -14,6 +14,9 @@ pub const max_ticks = (1 << 62) - 1
 // A time or a length of time, in whatever unit the caller's clock counts.
 pub type Ticks = Int where 0 <= it <= max_ticks
 
+// How many of each kind's finished tasks a scheduler holds.
+pub type Memory = Int where 1 <= it <= max_ticks
+
 // Why a call was refused. A refused call changes nothing.
 pub type Misuse = clock_went_back | already_running | nothing_running
 
@@ -32,6 +35,7 @@ type Turn { task: Task, start: Ticks }
 // A kind can be any value that can be a Map's key, such as a case, a number or a Text.
 pub type Scheduler<Kind: Key + Copy + Owned> {
   pub readonly waiting_limit: Ticks,
+  pub readonly memory: Memory?,
   kind_numbers: Map<Kind, Size>,
   records: List<Record>,
   line: Line,
@@ -42,6 +46,7 @@ pub type Scheduler<Kind: Key + Copy + Owned> {
   // Each kind has a record of its own.
   claim @kind_numbers.size == @records.size
   claim every at, entry in @kind_numbers.entry_list() { entry.value == at }
+  claim every record in @records { record.memory == @memory }
   // A waiting task is ranked by its kind's table as it is now, at the service that it has had.
   claim every waiter in @line.waiters() {
     is_known(waiter.task, @records.size, @next_id, @latest)
@@ -59,20 +64,24 @@ pub type Scheduler<Kind: Key + Copy + Owned> {
       and turn.task.ready_since <= turn.start <= @latest
       and every waiter in @line.waiters() { waiter.task.id != turn.task.id }
   }
-  // Every task that was submitted is waiting, running or counted in a histogram.
+  // Every task that was submitted is waiting, running or has been learned from.
   claim @next_id
     == @line.waiters().size
       + Int(@running is not none)
-      + @records.sum(record => record.histogram.task_count)
-  claim every method { @waiting_limit == old @waiting_limit }
+      + @records.sum(record => record.finished.size)
+  claim every method {
+    @waiting_limit == old @waiting_limit and @memory == old @memory
+  }
 
 // A task that has gone more than `waiting_limit` ticks without a turn goes ahead of the indexes.
-pub fn Scheduler.new(waiting_limit: Ticks) -> Scheduler<Kind> {
-  claim result.waiting_limit == waiting_limit and result.latest == 0
+// With a memory, a kind's histogram holds only that many of its tasks, the last to finish.
+pub fn Scheduler.new(waiting_limit: Ticks, memory: Memory? = none) -> Scheduler<Kind> {
+  claim result.waiting_limit == waiting_limit and result.memory == memory and result.latest == 0
   claim result.next_id == 0 and result.records.size == 0
 
   Scheduler {
     waiting_limit,
+    memory,
     kind_numbers: Map(),
     records: [],
     line: Line.new(),
@@ -104,7 +113,7 @@ pub fn Scheduler.submit(edit self, kind: Kind, now: Ticks) -> Int fails Misuse {
     if number < old @records.size {
       identical(record, (old @records)[number])
     } else {
-      record.histogram.task_count == 0
+      record.histogram.task_count == 0 and record.finished.size == 0
     }
   }
 
@@ -113,7 +122,7 @@ pub fn Scheduler.submit(edit self, kind: Kind, now: Ticks) -> Int fails Misuse {
 
   @move_clock(now)
   kind_number = @kind_numbers.get_or_insert(kind, @records.size)
-  if kind_number == @records.size { @records.push(Record.new()) }
+  if kind_number == @records.size { @records.push(Record.new(@memory)) }
   prove kind_number < @records.size
   id = @next_id
   @next_id += 1
@@ -208,16 +217,21 @@ pub fn Scheduler.finish(edit self, now: Ticks) fails Misuse {
   claim fails == (old @running is none or now < old @latest)
   claim if fails { identical(self, old self) }
 
-  // The task is counted once, at the service that it had, and no other count of any kind changes.
+  // The task is counted once, at the service that it had. If its kind's memory was full, the oldest
+  // task leaves. No other count of any kind changes.
   claim if succeeds and old @running is some(turn) {
     @running is none
       and @records.size == old @records.size
       and every number, before in old @records {
-        every size: Int {
-          @records[number].histogram.count(size)
-            == before.histogram.count(size)
-              + Int(number == turn.task.kind_number and size == size_at_end(turn, now))
-        }
+        is_own = number == turn.task.kind_number
+        @records[number].finished
+            == (if is_own { before.finished + [size_at_end(turn, now)] } else { before.finished })
+          and every size: Int {
+            @records[number].histogram.count(size)
+              == before.histogram.count(size)
+                + Int(is_own and size == size_at_end(turn, now))
+                - Int(is_own and before.forgets_next(size))
+          }
       }
   }
 
@@ -225,17 +239,19 @@ pub fn Scheduler.finish(edit self, now: Ticks) fails Misuse {
   claim @ready() == (old self).ready() and identical(@kind_numbers, old @kind_numbers)
   claim if succeeds { @latest == now }
 
-  // The kind's table is rebuilt from its whole histogram if that has grown by a sixteenth, and no
-  // other table changes.
+  // The kind's table is rebuilt from its whole histogram if the tasks since its last build number a
+  // sixteenth of those that it was built from. No other table changes.
   claim if succeeds and old @running is some(turn) {
     every number, before in old @records {
       record = @records[number]
-      if number == turn.task.kind_number
-          and 16 * record.histogram.task_count >= 17 * before.learned_count {
-        record.histogram.has_bins(record.table.bins)
-          and record.learned_count == record.histogram.task_count
+      if number != turn.task.kind_number {
+        identical(record, before)
+      } else if 16 * (before.new_count + 1) >= before.learned_count {
+        record.is_fresh()
       } else {
-        identical(record.table, before.table) and record.learned_count == before.learned_count
+        identical(record.table, before.table)
+          and record.learned_count == before.learned_count
+          and record.new_count == before.new_count + 1
       }
     }
   }
@@ -267,11 +283,11 @@ pub fn Scheduler.index(self, kind: Kind, service: Ticks) -> Index {
 
   match @kind_numbers.get(kind) {
     some(number) => @records[number].table.at(service)
-    none => Record.new().table.at(service)
+    none => Record.new(@memory).table.at(service)
   }
 }
 
-// Returns a copy of the sizes of this kind's finished tasks.
+// Returns a copy of the sizes of this kind's finished tasks, as far back as the memory goes.
 pub fn Scheduler.histogram(self, kind: Kind) -> Histogram {
   claim if @kind_numbers.get(kind) is some(number) {
     identical(result, @records[number].histogram)

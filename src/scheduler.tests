@@ -135,7 +135,14 @@ test "of two indexes that are the same as floats, the higher runs" {
 
 // Tasks arrive while fewer than `backlog` are ready, up to `burst` in a turn. The clock moves by a
 // few of `unit`, and by a tick or two more if that's large, so that indexes nearly tie.
-data Load { turns: Int, kind_count: Int = 3, backlog: Int = 10, burst: Int = 2, unit: Int = 1 }
+data Load {
+  turns: Int,
+  kind_count: Int = 3,
+  backlog: Int = 10,
+  burst: Int = 2,
+  unit: Int = 1,
+  memory: Memory? = none,
+}
 
 fn Load.draw_time(self, edit rng: random.Rng, most_units: Int) -> Int {
   rng.below(most_units + 1) * @unit + if @unit > 1 { rng.below(3) } else { 0 }
@@ -143,7 +150,8 @@ fn Load.draw_time(self, edit rng: random.Rng, most_units: Int) -> Int {
 
 fn expect_plain_decisions(load: Load, seed: u32, waiting_limit: Ticks) {
   var rng = random.new(seed), now = 0, submitted = 0
-  var scheduler = Scheduler<Int>.new(waiting_limit), model = PlainScheduler { waiting_limit }
+  var scheduler = Scheduler<Int>.new(waiting_limit, load.memory)
+  var model = PlainScheduler { waiting_limit, memory: load.memory }
   for _ in 0..load.turns {
     chosen = model.take_next(now)
     expect scheduler.dispatch(now) == chosen?.id
@@ -177,7 +185,8 @@ fn expect_plain_decisions(load: Load, seed: u32, waiting_limit: Ticks) {
   for kind in 0..load.kind_count {
     sizes = model.finished.get_or_insert(kind, [])
     histogram = scheduler.histogram(kind)
-    expect histogram.task_count == sizes.size
+    expect histogram.task_count == sizes.size and histogram.total_work == sizes.sum()
+    expect histogram.bins().size == Set.of(sizes).size
     expect sizes.all(size => histogram.count(size) == sizes.count(other => other == size))
   }
 }
@@ -196,4 +205,20 @@ test "decisions agree with the plain rules on a clock of any scale" (seed: u32, 
 test "decisions agree with the plain rules for many kinds and a long queue" {
   load = Load { turns: 700, kind_count: each(40, 300), backlog: 300, burst: 8 }
   expect_plain_decisions(load, 1, each(500, max_ticks))
+}
+
+type SmallMemory = Int where 1 <= it <= 50
+
+test "with a memory, every decision agrees with the plain rules" (
+  seed: u32,
+  limit: Limit,
+  memory: SmallMemory,
+) {
+  unit = each(1, 1 << 51)
+  expect_plain_decisions(Load { turns: 300, kind_count: 2, unit, memory }, seed, limit * unit)
+}
+
+test "with a memory, decisions agree with the plain rules on a long queue" {
+  load = Load { turns: 700, backlog: 300, burst: 8, memory: each(1, 17, 40, max_ticks) }
+  expect_plain_decisions(load, 1, max_ticks)
 }
