@@ -33,11 +33,12 @@ pub type Waits = comparison.Waits
 
 // Plays the jobs on one simulated server, once under a scheduler that starts out knowing nothing
 // and once under round-robin. In both, a task keeps the server for `turn` ticks or until it's done.
-// The jobs can be in any order.
+// The jobs can be in any order. `memory` is the scheduler's.
 pub fn compare<Kind: Key + Copy + Owned>(
   jobs: [Job<Kind>],
   waiting_limit: Ticks,
   turn: Length = 1,
+  memory: Memory? = none,
 ) -> Comparison<Kind> fails ClockOverflow {
   claim fails == simulation.outlast_the_clock(jobs)
 
@@ -46,5 +47,5 @@ pub fn compare<Kind: Key + Copy + Owned>(
     result.gittins.sums_up(jobs) and result.round_robin.sums_up(jobs)
   }
 
-  comparison.compare(jobs, waiting_limit, turn)
+  comparison.compare(jobs, Scheduler<Kind>.new(waiting_limit, memory), turn)
 }

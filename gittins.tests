@@ -1,5 +1,5 @@
 import random
-import ./src/plain { plain_delays, plain_delays_by_turn }
+import ./src/plain { PlainScheduler, plain_delays, plain_delays_by_turn, plain_delays_from }
 
 // The first two teach the scheduler. Then a check arrives behind two reports.
 fn five_jobs() -> List<Job<Text>> {
@@ -126,6 +126,34 @@ test "a comparison agrees with a plain simulation, by job, by kind and overall" 
     expect results.learned.histogram(job.kind).count(job.size)
       == jobs.count(other => other.kind == job.kind and other.size == job.size)
   }
+}
+
+type SmallMemory = Int where 1 <= it <= 20
+
+test "a memory applies to the Gittins side, and round-robin's results don't change" (
+  seed: u32,
+  turn: SmallTurn,
+  limit: SmallLimit,
+  memory: SmallMemory,
+) {
+  jobs = draw_jobs(seed, 1)
+  results = compare(jobs, limit, turn, memory)
+  expect results.gittins.delays
+    == plain_delays_from(PlainScheduler { waiting_limit: limit, memory }, jobs, turn)
+  expect results.round_robin == compare(jobs, limit, turn).round_robin
+}
+
+test "when two kinds trade sizes, a memory keeps the waits below round-robin's" {
+  var jobs = List<Job<Text>>()
+  for i in 0..3000 {
+    jobs.push(Job { kind: "a", arrival: 20 * i, size: if i < 2000 { 2 } else { 10 } })
+    jobs.push(Job { kind: "b", arrival: 20 * i, size: if i < 2000 { 10 } else { 2 } })
+  }
+
+  stale = compare(jobs, waiting_limit: 100)
+  current = compare(jobs, waiting_limit: 100, memory: 50)
+  expect stale.gittins.overall.total == 12_189 and current.gittins.overall.total == 6148
+  expect stale.round_robin.overall.total == 10_000 and current.round_robin == stale.round_robin
 }
 
 test "each delay agrees with a plain simulation on a clock of any scale" (

@@ -2,7 +2,7 @@
 
 import unicode
 import ./policy { Gittins, RoundRobin }
-import ./scheduler { Scheduler, Ticks }
+import ./scheduler { Scheduler }
 import ./simulation { ClockOverflow, Delay, Job, Length, outlast_the_clock, play }
 
 // The delays of a group of jobs. Many waits overlap, so their total may not fit in an Int.
@@ -22,9 +22,10 @@ pub data Comparison<Kind: Key + Copy + Owned> {
   learned: Scheduler<Kind>,
 }
 
+// The scheduler has to be one that hasn't had any calls yet.
 pub fn compare<Kind: Key + Copy + Owned>(
   jobs: [Job<Kind>],
-  waiting_limit: Ticks,
+  take scheduler: Scheduler<Kind>,
   turn: Length,
 ) -> Comparison<Kind> fails ClockOverflow {
   claim fails == outlast_the_clock(jobs)
@@ -32,7 +33,7 @@ pub fn compare<Kind: Key + Copy + Owned>(
     result.gittins.sums_up(jobs) and result.round_robin.sums_up(jobs)
   }
 
-  var gittins = Gittins { scheduler: Scheduler<Kind>.new(waiting_limit) }
+  var gittins = Gittins { scheduler }
   var round_robin = RoundRobin<Kind> {}
   gittins_delays = play(edit gittins, jobs, turn)
   round_robin_delays = play(edit round_robin, jobs, turn)

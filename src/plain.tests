@@ -80,7 +80,11 @@ pub fn PlainScheduler.learn(edit self, kind: Int, size: Int) {
 // Goes one tick at a time, and has every ready task count that tick. With a limit of -1, every task
 // has always passed it, so the plain scheduler takes turns.
 pub fn plain_delays(jobs: [Job<Int>], turn: Int, waiting_limit: Int) -> List<Delay> {
-  var model = PlainScheduler { waiting_limit }, running: PlainTask? = none, used = 0
+  plain_delays_from(PlainScheduler { waiting_limit }, jobs, turn)
+}
+
+pub fn plain_delays_from(take start: PlainScheduler, jobs: [Job<Int>], turn: Int) -> List<Delay> {
+  var model = start, running: PlainTask? = none, used = 0
   var delays = List.filled(jobs.size, Delay { wait: 0, longest_pause: 0 })
   last_arrival = jobs.map(job => Int(job.arrival)).max() else 0
   for now in 0..=last_arrival + jobs.sum(job => job.size) {
