@@ -2,8 +2,10 @@
 
 part proofs/scheduler
 
+import json { Json }
 import ./histogram { Histogram }
 import ./index { Index }
+import ./learning { Entry, Learning }
 import ./line { Line, Task, Waiter, is_first_highest }
 import ./record { Record }
 
@@ -304,6 +306,31 @@ pub fn Scheduler.ready_count(self) -> Size {
   claim result == @ready().size
 
   @line.size
+}
+
+// Returns what's been learned, as JSON for a file. It has nothing of unfinished tasks.
+pub fn Scheduler.save<Kind: Json + Key + Copy + Owned>(self) -> Text { json.encode(@learning()) }
+
+fn Scheduler.learning(self) -> Learning<Kind> {
+  if @memory is none {
+    :counted(@entries(record => record.histogram.bins()))
+  } else {
+    :in_order(@entries(record => record.order.map(size => size)))
+  }
+}
+
+// A kind is left out until one of its tasks has finished.
+fn Scheduler.entries<Kind: Key + Copy + Owned, Item: Owned>(
+  self,
+  tasks_in: fn(Record) -> List<Item>,
+) -> List<Entry<Kind, Item>> {
+  var entries = List<Entry<Kind, Item>>()
+  for kind, number in @kind_numbers {
+    record = @records[number]
+    if record.histogram.task_count > 0 { entries.push(Entry { kind, tasks: tasks_in(record) }) }
+  }
+
+  entries
 }
 
 fn Scheduler.move_clock(edit self, now: Ticks) {
