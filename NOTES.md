@@ -46,7 +46,7 @@ None.
   scheduler with no memory keeps no order, even if it started from learning that had one.
 - Saved learning is refused whole if it's cut short or malformed, has a size or a count below 1, has
   a kind twice, or has a kind whose sizes add up to more than 2^61. That goes for the tasks that a
-  smaller memory would drop too. Two bins of one size are malformed.
+  smaller memory would drop too. Bins that aren't in rising order of size are malformed.
 - In a comparison, a memory and saved learning apply only to the Gittins side.
 - In a simulation, jobs that arrive together get in line in the order that they were listed, and
   ahead of a task whose turn ends at that tick. Switching tasks takes no time.

@@ -7,11 +7,13 @@ import ./src/comparison
 import ./src/histogram
 import ./src/index
 import ./src/index_table
+import ./src/learning
 import ./src/scheduler
 import ./src/simulation
 
 pub type Scheduler<Kind: Key + Copy + Owned> = scheduler.Scheduler<Kind>
 pub type Misuse = scheduler.Misuse
+pub type BadLearning = learning.BadLearning
 pub type Ticks = scheduler.Ticks
 pub type Memory = scheduler.Memory
 pub const max_ticks = scheduler.max_ticks

@@ -260,3 +260,17 @@ test "each failure says what went wrong" {
   expect "{TooMuchWork {}}" == "the histogram's sizes would add up to more than an Int holds"
   expect "{ClockOverflow {}}" == "the jobs wouldn't all be done by tick 4611686018427387903"
 }
+
+test "each refusal of saved learning says why" {
+  expect "{BadLearning.size_below_one}" == "the saved learning has a size below 1"
+  expect "{BadLearning.count_below_one}" == "the saved learning has a count below 1"
+  expect "{BadLearning.kind_twice}" == "the saved learning has a kind twice"
+  expect "{BadLearning.too_much_work}"
+    == "the saved learning has a kind whose sizes add up to more than 2^61"
+  expect "{BadLearning.no_order}"
+    == "the learning was saved without a memory, so it has no order to forget tasks in"
+
+  var message = ""
+  _ = Scheduler<Int>.from_saved(`{"in_order":[{"kind":1}]}`, 0) catch e { message = "{e}" }
+  expect message == `the saved learning is cut short or malformed: "in_order[0].tasks": is needed`
+}

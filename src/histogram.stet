@@ -29,6 +29,14 @@ pub fn Histogram.new() -> Histogram {
   Histogram { counts: Map(), task_count: 0, total_work: 0 }
 }
 
+internal fn Histogram.from_bins(bins: [Bin]) -> Histogram {
+  Histogram {
+    counts: Map.of(bins, bin => (bin.size, bin.count)),
+    task_count: bins.sum(bin => bin.count),
+    total_work: bins.sum(bin => bin.size * bin.count),
+  }
+}
+
 // Counts a task that finished after `size` ticks of service.
 pub fn Histogram.add(edit self, size: Int) fails TooMuchWork {
   require size >= 1

@@ -1,7 +1,11 @@
-// What a scheduler has learned, in the form that's saved.
+// What a scheduler has learned, in the form that's saved, and the checks on reading it back.
 
 import json { Json }
 import ./histogram { Bin }
+
+// The most that one kind's saved sizes can add up to. A whole clock of new work then still fits in
+// an Int, with room for the tasks that were too quick for the clock.
+pub const max_saved_work = 1 << 61
 
 pub data Entry<Kind: Key + Copy + Owned, Item: Owned> { kind: Kind, tasks: List<Item> }
 
@@ -13,3 +17,53 @@ pub type Learning<Kind: Key + Copy + Owned> =
   | counted(List<Entry<Kind, Bin>>)
 
 pub Learning<Kind: Json + Key + Copy + Owned> is Json { is_saved = true }
+
+// Why saved learning was refused. `malformed` says where and how.
+pub type BadLearning =
+  | malformed(Text)
+  | size_below_one
+  | count_below_one
+  | kind_twice
+  | too_much_work
+  | no_order
+
+BadLearning is Shown {
+  fn text(self) -> Text {
+    match self {
+      :malformed(reason) => "the saved learning is cut short or malformed: {reason}"
+      :size_below_one => "the saved learning has a size below 1"
+      :count_below_one => "the saved learning has a count below 1"
+      :kind_twice => "the saved learning has a kind twice"
+      :too_much_work => "the saved learning has a kind whose sizes add up to more than 2^61"
+      :no_order => "the learning was saved without a memory, so it has no order to forget tasks in"
+    }
+  }
+}
+
+pub fn parse<Kind: Json + Key + Copy + Owned>(saved: [u8]) -> Learning<Kind> fails BadLearning {
+  json.decode_strict<Learning<Kind>>(saved) catch e { fail BadLearning.malformed("{e}") }
+}
+
+pub fn check_sizes(sizes: [Int]) fails BadLearning {
+  var work = 0
+  for size in sizes { work = work_with(work, size, 1) }
+}
+
+pub fn check_bins(bins: [Bin]) fails BadLearning {
+  var work = 0
+  for at, bin in bins {
+    work = work_with(work, bin.size, bin.count)
+    if at > 0 and bin.size <= bins[at - 1].size {
+      fail BadLearning.malformed("a kind's bins aren't in rising order of size")
+    }
+  }
+}
+
+// Adds `count` tasks of one size to a kind's total work.
+fn work_with(work: Int, size: Int, count: Int) -> Int fails BadLearning {
+  if size < 1 { fail :size_below_one }
+  if count < 1 { fail :count_below_one }
+  total = work + i128(size) * count
+  if total > max_saved_work { fail :too_much_work }
+  Int(total)
+}

@@ -5,7 +5,7 @@ part proofs/scheduler
 import json { Json }
 import ./histogram { Histogram }
 import ./index { Index }
-import ./learning { Entry, Learning }
+import ./learning { BadLearning, Entry, Learning }
 import ./line { Line, Task, Waiter, is_first_highest }
 import ./record { Record }
 
@@ -91,6 +91,41 @@ pub fn Scheduler.new(waiting_limit: Ticks, memory: Memory? = none) -> Scheduler<
     latest: 0,
     next_id: 0,
   }
+}
+
+// Starts a new scheduler from what `save` returned, in this run or an earlier one. With a memory,
+// it keeps that many of each kind's newest tasks.
+pub fn Scheduler.from_saved<Kind: Json + Key + Copy + Owned>(
+  saved: [u8],
+  waiting_limit: Ticks,
+  memory: Memory? = none,
+) -> Scheduler<Kind> fails BadLearning {
+  Scheduler.from_learning(learning.parse<Kind>(saved), waiting_limit, memory)
+}
+
+fn Scheduler.from_learning(
+  learned: Learning<Kind>,
+  waiting_limit: Ticks,
+  memory: Memory?,
+) -> Scheduler<Kind> fails BadLearning {
+  var scheduler = Scheduler<Kind>.new(waiting_limit, memory)
+  match learned {
+    :in_order(entries) => for entry in entries {
+      scheduler.add_kind(entry.kind, Record.from_sizes(entry.tasks, memory))
+    }
+    :counted(_) if memory is not none => fail :no_order
+    :counted(entries) => for entry in entries {
+      scheduler.add_kind(entry.kind, Record.from_bins(entry.tasks))
+    }
+  }
+
+  scheduler
+}
+
+fn Scheduler.add_kind(edit self, kind: Kind, take record: Record) fails BadLearning {
+  if @kind_numbers.has(kind) { fail :kind_twice }
+  @kind_numbers[kind] = @records.size
+  @records.push(record)
 }
 
 // Adds a ready task, and returns its id. Ids count up from 0.
@@ -267,7 +302,9 @@ pub fn Scheduler.finish(edit self, now: Ticks) fails Misuse {
 
   // A task that was too quick for the clock still took some work, so it counts as one tick.
   is_rebuilt = record.learn(max(task.service, 1)) catch _ {
-    panic("turns don't overlap, so their total is at most the clock plus a tick for each task")
+    panic(
+      "turns don't overlap, so they add at most the clock and a tick for each task to what was saved"
+    )
   }
 
   if is_rebuilt {
