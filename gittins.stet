@@ -3,6 +3,7 @@
 
 pub module
 
+import json { Json }
 import ./src/comparison
 import ./src/histogram
 import ./src/index
@@ -50,4 +51,19 @@ pub fn compare<Kind: Key + Copy + Owned>(
   }
 
   comparison.compare(jobs, Scheduler<Kind>.new(waiting_limit, memory), turn)
+}
+
+// Does the same under a scheduler that starts from what `Scheduler.save` returned.
+pub fn compare_from_saved<Kind: Json + Key + Copy + Owned>(
+  saved: [u8],
+  jobs: [Job<Kind>],
+  waiting_limit: Ticks,
+  turn: Length = 1,
+  memory: Memory? = none,
+) -> Comparison<Kind> fails BadLearning | ClockOverflow {
+  claim if succeeds {
+    result.gittins.sums_up(jobs) and result.round_robin.sums_up(jobs)
+  }
+
+  comparison.compare(jobs, Scheduler<Kind>.from_saved(saved, waiting_limit, memory), turn)
 }

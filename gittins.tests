@@ -156,6 +156,53 @@ test "when two kinds trade sizes, a memory keeps the waits below round-robin's" 
   expect stale.round_robin.overall.total == 10_000 and current.round_robin == stale.round_robin
 }
 
+test "a comparison can start from the scheduler that another returned" {
+  jobs: List<Job<Text>> = [
+    Job { kind: "report", arrival: 0, size: 6 },
+    Job { kind: "check", arrival: 0, size: 2 },
+  ]
+
+  first = compare(jobs, waiting_limit: 100)
+  expect first.gittins.delays.map(delay => delay.wait) == [2, 2]
+  expect first.round_robin.delays.map(delay => delay.wait) == [2, 2]
+
+  second = compare_from_saved(first.learned.save(), jobs, waiting_limit: 100)
+  expect second.gittins.delays.map(delay => delay.wait) == [2, 0]
+  expect second.round_robin == first.round_robin
+  expect jobs.all(job => second.learned.histogram(job.kind).task_count == 2)
+}
+
+test "a comparison refuses the learning that a scheduler would, and jobs that outlast the clock" {
+  saved = compare(five_jobs(), 100).learned.save()
+  expect compare_from_saved(saved, five_jobs(), 100, memory: 3) fails BadLearning.no_order
+  expect compare_from_saved(saved[..saved.size - 1], five_jobs(), 100) fails BadLearning.malformed(
+    _
+  )
+  late: List<Job<Text>> = [Job { kind: "check", arrival: max_ticks, size: 1 }]
+  expect compare_from_saved(saved, late, 100) fails ClockOverflow {}
+}
+
+test "a comparison from saved learning agrees with a plain simulation" (
+  seeds: (u32, u32),
+  turn: SmallTurn,
+  limit: SmallLimit,
+  memories: (SmallMemory, SmallMemory?),
+) {
+  // Each earlier job ends before the next arrives, so the order that they finish in is known.
+  var earlier = draw_jobs(seeds.0, 1)
+  var model = PlainScheduler { waiting_limit: 0, memory: memories.0 }
+  for at, edit job in earlier {
+    job.arrival = 12 * at
+    model.learn(job.kind, job.size)
+  }
+
+  saved = compare(earlier, 0, memory: memories.0).learned.save()
+  jobs = draw_jobs(seeds.1, 1)
+  results = compare_from_saved(saved, jobs, limit, turn, memories.1)
+  expect results.gittins.delays == plain_delays_from(model.restarted(limit, memories.1), jobs, turn)
+  expect results.round_robin == compare(jobs, limit, turn).round_robin
+}
+
 test "each delay agrees with a plain simulation on a clock of any scale" (
   seed: u32,
   turns: SmallTurn,

@@ -77,6 +77,13 @@ pub fn PlainScheduler.learn(edit self, kind: Int, size: Int) {
   }
 }
 
+// Returns a new scheduler that starts from the tasks that this one holds.
+pub fn PlainScheduler.restarted(self, waiting_limit: Int, memory: Int?) -> PlainScheduler {
+  var kept = Map<Int, List<Int>>()
+  for kind, sizes in @finished { kept[kind] = copy sizes.last_items(memory else sizes.size) }
+  PlainScheduler { waiting_limit, memory, finished: kept, learned: kept }
+}
+
 // Goes one tick at a time, and has every ready task count that tick. With a limit of -1, every task
 // has always passed it, so the plain scheduler takes turns.
 pub fn plain_delays(jobs: [Job<Int>], turn: Int, waiting_limit: Int) -> List<Delay> {
