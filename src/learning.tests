@@ -1,5 +1,9 @@
+import io
+import random
+import system { FakeDisk }
 import ./helpers { finishes, held }
 import ./index { Index }
+import ./plain { PlainScheduler }
 import ./scheduler { Memory, Scheduler, max_ticks }
 
 // Files in these forms have to stay readable.
@@ -140,4 +144,106 @@ test "learning that's cut short or malformed is refused" {
   expect start(
     each(`{}`, `{"in_order":[],"counted":[]}`, `{"in_order":[{"kind":"a"}]}`)
   ) fails :malformed(_)
+}
+
+with Fs, Disk, FileInfo, FileControl = FakeDisk.new()
+
+fn expect_restart_from_file<Kind: Json + Key + Copy + Owned>(kind: Kind) {
+  var first = Scheduler<Kind>.new(max_ticks, memory: 3), now = 0
+  finishes(edit first, edit now, kind, [6, 4, 9, 1])
+  for _ in 0..2 { _ = first.submit(kind, now) }
+  expect first.dispatch(now) == 4
+  io.save("learned.json", first.save())
+
+  saved = io.read("learned.json")
+  outcomes: List<(Memory?, List<Int>)> = [
+    (3, [1, 7, 9]),
+    (2, [1, 7]),
+    (5, [1, 4, 7, 9]),
+    (none, [1, 4, 7, 9]),
+  ]
+  for (memory, sizes) in outcomes {
+    var second = Scheduler<Kind>.from_saved(saved, waiting_limit: 8, memory)
+    expect second.waiting_limit == 8 and second.memory == memory
+    expect second.ready_count() == 0 and second.dispatch(0) is none
+    expect second.submit(kind, 0) == 0 and second.dispatch(0) == 0
+    second.finish(7)
+    expect held(second, kind) == sizes
+  }
+
+  for end in 0..saved.size {
+    expect Scheduler<Kind>.from_saved(saved[..end], max_ticks, memory: 3) fails :malformed(_)
+  }
+}
+
+type Request = check | report(Int)
+
+test "another run starts from a file, for kinds that are numbers, cases or text" {
+  for number in [0, Int.min_value(), Int.max_value()] { expect_restart_from_file(number) }
+  for request in [Request.check, Request.report(2)] { expect_restart_from_file(request) }
+  for text in ["a", "", "a \"b\"\nc"] { expect_restart_from_file(Text(text)) }
+}
+
+test "any text can be a saved kind" (kind: Text) { expect_restart_from_file(kind) }
+
+type SmallMemory = Int where 1 <= it <= 40
+type Memories = List<SmallMemory> where it.size <= 6
+
+test "over many restarts, histograms and indexes agree with the plain rules" (
+  seed: u32,
+  memories: Memories,
+) {
+  var rng = random.new(seed), scheduler = Scheduler<Int>.new(0, memory: 20)
+  var model = PlainScheduler { waiting_limit: 0, memory: 20 }
+
+  // The last two runs have no memory, so one starts from learning that has no order.
+  for run in 0..memories.size + 2 {
+    var now = 0
+    for _ in 0..rng.below(80) {
+      kind = rng.below(2)
+      size = 1 + rng.below(12)
+      finishes(edit scheduler, edit now, kind, [size])
+      model.learn(kind, size)
+      expect_agreement(scheduler, model, kind, rng.below(13))
+    }
+
+    memory: Memory? = if run < memories.size { memories[run] } else { none }
+    scheduler = Scheduler<Int>.from_saved(scheduler.save(), 0, memory)
+    model = model.restarted(0, memory)
+    for kind in 0..2 { expect_agreement(scheduler, model, kind, rng.below(13)) }
+  }
+}
+
+fn expect_agreement(scheduler: Scheduler<Int>, model: PlainScheduler, kind: Int, service: Int) {
+  expect held(scheduler, kind) == (model.finished.get(kind)?.sorted() else [])
+  index = scheduler.index(kind, service)
+  expect model.index(kind, service).equals(index.finishes(), index.work())
+}
+
+// Whatever is accepted has to take a whole clock of new work, and then tasks of no ticks.
+fn expect_refused_or_safe(saved: [u8], memory: Memory?) {
+  var scheduler = start(saved, memory) catch _ { return }, now = 0
+  expect scheduler.histogram("a").total_work <= 1 << 61
+  finishes(edit scheduler, edit now, "a", [max_ticks, 0, 0])
+  for service in [0, 1, 1 << 61, max_ticks] { expect scheduler.index("a", service).finishes() > 0 }
+}
+
+test "any sizes and counts are refused or safe" (sizes: List<Int>, bins: List<Bin>) {
+  in_order: Learning<Text> = :in_order([Entry { kind: "a", tasks: sizes }])
+  for memory in [1, 2, max_ticks] { expect_refused_or_safe(json.encode(in_order), memory) }
+  counted: Learning<Text> = :counted([Entry { kind: "a", tasks: bins }])
+  expect_refused_or_safe(json.encode(counted), none)
+}
+
+test "a file with any one byte changed is refused or safe" {
+  var saved = copy each(with_order, without_order).bytes
+  for at in 0..saved.size {
+    original = saved[at]
+    for byte in 0..256 {
+      saved[at] = u8(byte)
+      expect_refused_or_safe(saved, none)
+    }
+
+    saved[at] = original
+  }
 }
