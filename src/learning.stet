@@ -1,22 +1,25 @@
 // What a scheduler has learned, in the form that's saved, and the checks on reading it back.
 
-import json { Json }
+import json { Json, RawJson }
 import ./histogram { Bin }
 
 // The most that one kind's saved sizes can add up to. A whole clock of new work then still fits in
 // an Int, with room for the tasks that were too quick for the clock.
 pub const max_saved_work = 1 << 61
 
-pub data Entry<Kind: Key + Copy + Owned, Item: Owned> { kind: Kind, tasks: List<Item> }
-
 // A scheduler with a memory saves each task's size, oldest first. Those are never run together into
 // counts, so a small file can't ask for a huge amount of memory. One without a memory saves its
 // bins, smallest first.
 pub type Learning<Kind: Key + Copy + Owned> =
-  | in_order(List<Entry<Kind, Int>>)
-  | counted(List<Entry<Kind, Bin>>)
+  | in_order(Map<Kind, List<Int>>)
+  | counted(Map<Kind, List<Bin>>)
 
-pub Learning<Kind: Json + Key + Copy + Owned> is Json { is_saved = true }
+// The same as JSON. Each kind is encoded by itself, because `stet add` reports unproved guards in
+// any package that encodes a type with a generic field.
+type File = in_order(List<Entry<Int>>) | counted(List<Entry<Bin>>)
+data Entry<Item: Owned> { kind: RawJson, tasks: List<Item> }
+
+File is Json { is_saved = true }
 
 // Why saved learning was refused. `malformed` says where and how.
 pub type BadLearning =
@@ -40,8 +43,40 @@ BadLearning is Shown {
   }
 }
 
-pub fn parse<Kind: Json + Key + Copy + Owned>(saved: [u8]) -> Learning<Kind> fails BadLearning {
-  json.decode_strict<Learning<Kind>>(saved) catch e { fail BadLearning.malformed("{e}") }
+pub fn encode<Kind: Json + Key + Copy + Owned>(learned: Learning<Kind>) -> Text {
+  json.encode(match learned {
+    :in_order(kinds) => File.in_order(entries_of(kinds))
+    :counted(kinds) => File.counted(entries_of(kinds))
+  })
+}
+
+pub fn decode<Kind: Json + Key + Copy + Owned>(saved: [u8]) -> Learning<Kind> fails BadLearning {
+  match decode_part<File>(saved) {
+    :in_order(entries) => :in_order(by_kind<Kind, Int>(entries))
+    :counted(entries) => :counted(by_kind<Kind, Bin>(entries))
+  }
+}
+
+fn entries_of<Kind: Json + Key, Item: Copy + Owned>(
+  kinds: Map<Kind, List<Item>>,
+) -> List<Entry<Item>> {
+  kinds.map((kind, tasks) => Entry { kind: json.encode_raw(kind), tasks })
+}
+
+fn by_kind<Kind: Json + Key + Owned, Item: Owned>(
+  take entries: List<Entry<Item>>,
+) -> Map<Kind, List<Item>> {
+  var kinds = Map<Kind, List<Item>>()
+  for entry in take entries {
+    kind = decode_part<Kind>(entry.kind.text())
+    if kinds.put(kind, entry.tasks) is not none { fail BadLearning.kind_twice }
+  }
+
+  kinds
+}
+
+fn decode_part<T: Json + Owned>(text: [u8]) -> T fails BadLearning {
+  json.decode_strict<T>(text) catch e { fail BadLearning.malformed("{e}") }
 }
 
 pub fn check_sizes(sizes: [Int]) fails BadLearning {

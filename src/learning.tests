@@ -178,6 +178,8 @@ fn expect_restart_from_file<Kind: Json + Key + Copy + Owned>(kind: Kind) {
 
 type Request = check | report(Int)
 
+Request is Json
+
 test "another run starts from a file, for kinds that are numbers, cases or text" {
   for number in [0, Int.min_value(), Int.max_value()] { expect_restart_from_file(number) }
   for request in [Request.check, Request.report(2)] { expect_restart_from_file(request) }
@@ -229,10 +231,10 @@ fn expect_refused_or_safe(saved: [u8], memory: Memory?) {
 }
 
 test "any sizes and counts are refused or safe" (sizes: List<Int>, bins: List<Bin>) {
-  in_order: Learning<Text> = :in_order([Entry { kind: "a", tasks: sizes }])
-  for memory in [1, 2, max_ticks] { expect_refused_or_safe(json.encode(in_order), memory) }
-  counted: Learning<Text> = :counted([Entry { kind: "a", tasks: bins }])
-  expect_refused_or_safe(json.encode(counted), none)
+  in_order: Learning<Text> = :in_order(Map.of_pairs([("a", sizes)]))
+  for memory in [1, 2, max_ticks] { expect_refused_or_safe(encode(in_order), memory) }
+  counted: Learning<Text> = :counted(Map.of_pairs([("a", bins)]))
+  expect_refused_or_safe(encode(counted), none)
 }
 
 test "a file with any one byte changed is refused or safe" {

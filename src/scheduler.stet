@@ -5,7 +5,7 @@ part proofs/scheduler
 import json { Json }
 import ./histogram { Histogram }
 import ./index { Index }
-import ./learning { BadLearning, Entry, Learning }
+import ./learning { BadLearning, Learning }
 import ./line { Line, Task, Waiter, is_first_highest }
 import ./record { Record }
 
@@ -100,7 +100,7 @@ pub fn Scheduler.from_saved<Kind: Json + Key + Copy + Owned>(
   waiting_limit: Ticks,
   memory: Memory? = none,
 ) -> Scheduler<Kind> fails BadLearning {
-  Scheduler.from_learning(learning.parse<Kind>(saved), waiting_limit, memory)
+  Scheduler.from_learning(learning.decode<Kind>(saved), waiting_limit, memory)
 }
 
 fn Scheduler.from_learning(
@@ -110,20 +110,17 @@ fn Scheduler.from_learning(
 ) -> Scheduler<Kind> fails BadLearning {
   var scheduler = Scheduler<Kind>.new(waiting_limit, memory)
   match learned {
-    :in_order(entries) => for entry in entries {
-      scheduler.add_kind(entry.kind, Record.from_sizes(entry.tasks, memory))
+    :in_order(kinds) => for kind, sizes in kinds {
+      scheduler.add_kind(kind, Record.from_sizes(sizes, memory))
     }
     :counted(_) if memory is not none => fail :no_order
-    :counted(entries) => for entry in entries {
-      scheduler.add_kind(entry.kind, Record.from_bins(entry.tasks))
-    }
+    :counted(kinds) => for kind, bins in kinds { scheduler.add_kind(kind, Record.from_bins(bins)) }
   }
 
   scheduler
 }
 
-fn Scheduler.add_kind(edit self, kind: Kind, take record: Record) fails BadLearning {
-  if @kind_numbers.has(kind) { fail :kind_twice }
+fn Scheduler.add_kind(edit self, kind: Kind, take record: Record) {
   @kind_numbers[kind] = @records.size
   @records.push(record)
 }
@@ -346,28 +343,28 @@ pub fn Scheduler.ready_count(self) -> Size {
 }
 
 // Returns what's been learned, as JSON for a file. It has nothing of unfinished tasks.
-pub fn Scheduler.save<Kind: Json + Key + Copy + Owned>(self) -> Text { json.encode(@learning()) }
+pub fn Scheduler.save<Kind: Json + Key + Copy + Owned>(self) -> Text { learning.encode(@learned()) }
 
-fn Scheduler.learning(self) -> Learning<Kind> {
+fn Scheduler.learned(self) -> Learning<Kind> {
   if @memory is none {
-    :counted(@entries(record => record.histogram.bins()))
+    :counted(@by_kind(record => record.histogram.bins()))
   } else {
-    :in_order(@entries(record => record.order.map(size => size)))
+    :in_order(@by_kind(record => record.order.map(size => size)))
   }
 }
 
 // A kind is left out until one of its tasks has finished.
-fn Scheduler.entries<Kind: Key + Copy + Owned, Item: Owned>(
+fn Scheduler.by_kind<Kind: Key + Copy + Owned, Item: Owned>(
   self,
   tasks_in: fn(Record) -> List<Item>,
-) -> List<Entry<Kind, Item>> {
-  var entries = List<Entry<Kind, Item>>()
+) -> Map<Kind, List<Item>> {
+  var kinds = Map<Kind, List<Item>>()
   for kind, number in @kind_numbers {
     record = @records[number]
-    if record.histogram.task_count > 0 { entries.push(Entry { kind, tasks: tasks_in(record) }) }
+    if record.histogram.task_count > 0 { kinds[kind] = tasks_in(record) }
   }
 
-  entries
+  kinds
 }
 
 fn Scheduler.move_clock(edit self, now: Ticks) {
