@@ -12,6 +12,7 @@ pub type Histogram {
   claim every size, count in @counts { size >= 1 and count >= 1 }
   claim @task_count == @counts.values().sum()
   claim @total_work == @counts.entry_list().sum(entry => entry.key * entry.value)
+  claim @task_count <= @total_work
 
 // A histogram's sizes have to add up to an Int, since an index's work can be their whole sum.
 pub data TooMuchWork {}
@@ -30,11 +31,35 @@ pub fn Histogram.new() -> Histogram {
 }
 
 internal fn Histogram.from_bins(bins: [Bin]) -> Histogram {
-  Histogram {
-    counts: Map.of(bins, bin => (bin.size, bin.count)),
-    task_count: bins.sum(bin => bin.count),
-    total_work: bins.sum(bin => bin.size * bin.count),
+  proved require are_in_order(bins) and bins.sum(bin => bin.size * bin.count) <= Int.max_value()
+  claim result.has_bins(bins) and result.total_work == bins.sum(bin => bin.size * bin.count)
+  claim never panics
+
+  var histogram = Histogram.new()
+  for at, bin in bins {
+    invariant histogram.has_bins(bins[..at])
+    invariant histogram.total_work == bins[..at].sum(done => done.size * done.count)
+
+    prove bins[at + 1..].sum(later => later.size * later.count) >= 0
+    histogram.add_bin(bin)
   }
+
+  histogram
+}
+
+fn Histogram.add_bin(edit self, bin: Bin) {
+  proved require bin.size >= 1 and bin.count >= 1 and @count(bin.size) == 0
+  proved require @total_work + bin.size * bin.count <= Int.max_value()
+  claim @count(bin.size) == bin.count and @total_work == old @total_work + bin.size * bin.count
+  claim every other: Int {
+    other == bin.size or @count(other) == (old self).count(other)
+  }
+
+  claim never panics
+
+  @total_work += bin.size * bin.count
+  @task_count += bin.count
+  @counts[bin.size] = bin.count
 }
 
 // Counts a task that finished after `size` ticks of service.
@@ -54,6 +79,7 @@ pub fn Histogram.add(edit self, size: Int) fails TooMuchWork {
 internal fn Histogram.remove(edit self, size: Int) {
   proved require @count(size) >= 1
   claim @count(size) == (old self).count(size) - 1
+  claim @task_count == old @task_count - 1 and @total_work == old @total_work - size
   claim every other: Int { other == size or @count(other) == (old self).count(other) }
 
   @total_work -= size

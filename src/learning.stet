@@ -1,7 +1,7 @@
 // What a scheduler has learned, in the form that's saved, and the checks on reading it back.
 
 import json { Json, RawJson }
-import ./histogram { Bin }
+import ./histogram { Bin, are_in_order }
 
 // The most that one kind's saved sizes can add up to. A whole clock of new work then still fits in
 // an Int, with room for the tasks that were too quick for the clock.
@@ -80,13 +80,23 @@ fn decode_part<T: Json + Owned>(text: [u8]) -> T fails BadLearning {
 }
 
 pub fn check_sizes(sizes: [Int]) fails BadLearning {
+  claim succeeds == are_sound_sizes(sizes)
+
   var work = 0
-  for size in sizes { work = work_with(work, size, 1) }
+  for at, size in sizes {
+    invariant are_sound_sizes(sizes[..at]) and work == sizes[..at].sum()
+
+    work = work_with(work, size, 1)
+  }
 }
 
 pub fn check_bins(bins: [Bin]) fails BadLearning {
+  claim succeeds == are_sound_bins(bins)
+
   var work = 0
   for at, bin in bins {
+    invariant are_sound_bins(bins[..at]) and work == bins[..at].sum(done => done.size * done.count)
+
     work = work_with(work, bin.size, bin.count)
     if at > 0 and bin.size <= bins[at - 1].size {
       fail BadLearning.malformed("a kind's bins aren't in rising order of size")
@@ -101,4 +111,20 @@ fn work_with(work: Int, size: Int, count: Int) -> Int fails BadLearning {
   total = work + i128(size) * count
   if total > max_saved_work { fail :too_much_work }
   Int(total)
+}
+
+// A scheduler with this memory can start from it.
+pub spec fn Learning.suits(self, memory: Int?) -> Bool {
+  match self {
+    :in_order(kinds) => every _, sizes in kinds { are_sound_sizes(sizes) }
+    :counted(kinds) => memory is none and every _, bins in kinds { are_sound_bins(bins) }
+  }
+}
+
+pub spec fn are_sound_sizes(sizes: [Int]) -> Bool {
+  (every size in sizes { size >= 1 }) and sizes.sum() <= 1 << 61
+}
+
+pub spec fn are_sound_bins(bins: [Bin]) -> Bool {
+  are_in_order(bins) and bins.sum(bin => bin.size * bin.count) <= 1 << 61
 }

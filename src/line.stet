@@ -9,12 +9,13 @@
 part proofs/line
 
 import ./index { Index }
+import ./scheduler { Ticks }
 import ./tournament { Tournament, is_power_of_two }
 
 const min_capacity = 8
 
 // This is all that's known about a task. Its size isn't, so no decision can depend on that.
-pub data Task { id: Int, kind_number: Size, service: Int, ready_since: Int }
+pub data Task { id: Int, kind_number: Size, service: Ticks, ready_since: Int }
 
 pub data Waiter { task: Task, index: Index }
 

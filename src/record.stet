@@ -2,7 +2,7 @@
 
 import ./histogram { Bin, Histogram, TooMuchWork }
 import ./index_table { IndexTable }
-import ./learning { BadLearning, check_bins, check_sizes }
+import ./learning { BadLearning, are_sound_bins, are_sound_sizes, check_bins, check_sizes }
 import ./scheduler { Memory }
 
 // A table is rebuilt when the new tasks number one for every this many that it was built from.
@@ -27,6 +27,7 @@ pub type Record {
   } else {
     @order.size == 0
   }
+  claim every size in @order.items() { size >= 1 }
   // The table is built from the kind's own tasks, and those since are under a sixteenth as many.
   claim @table.bins.sum(bin => bin.count) == @learned_count
   claim 0 <= @new_count <= @finished.size
@@ -39,6 +40,9 @@ pub type Record {
     @learned_count + @new_count == @histogram.task_count
       and every bin in @table.bins { bin.count <= @histogram.count(bin.size) }
   }
+  // No more than 2^61 of its work is from earlier runs.
+  claim @histogram.total_work <= (1 << 61) + @finished.sum()
+  claim every size in @finished { size >= 1 }
 
 // The last `count` sizes, or all of them if there are fewer.
 pub spec fn newest(sizes: [Int], count: Int) -> [Int] {
@@ -46,15 +50,23 @@ pub spec fn newest(sizes: [Int], count: Int) -> [Int] {
 }
 
 pub fn Record.new(memory: Memory?) -> Record {
+  claim result.is_new(memory) and result.inherited.size == 0 and result.histogram.holds([])
+
   Record.start(memory, Histogram.new(), Deque(), proof_only([]))
 }
 
 // Starts from saved sizes, oldest first, and keeps as many of the newest as the memory allows.
 pub fn Record.from_sizes(sizes: [Int], memory: Memory?) -> Record fails BadLearning {
+  claim succeeds == are_sound_sizes(sizes)
+  claim if succeeds { result.is_new(memory) and result.starts_from(sizes) }
+  claim never panics
+
   check_sizes(sizes)
   kept = sizes.last_items(memory else sizes.size)
   var histogram = Histogram.new()
-  for size in kept {
+  for at, size in kept {
+    invariant histogram.holds(kept[..at])
+
     histogram.add(size) catch _ { panic("the sizes' total was checked") }
   }
 
@@ -64,6 +76,10 @@ pub fn Record.from_sizes(sizes: [Int], memory: Memory?) -> Record fails BadLearn
 
 // Starts from saved bins. They have no order, so there can't be a memory.
 pub fn Record.from_bins(bins: [Bin]) -> Record fails BadLearning {
+  claim succeeds == are_sound_bins(bins)
+  claim if succeeds { result.is_new(none) and result.histogram.has_bins(bins) }
+  claim never panics
+
   check_bins(bins)
   Record.start(none, Histogram.from_bins(bins), Deque(), proof_only([]))
 }
@@ -74,6 +90,14 @@ fn Record.start(
   take order: Deque<Int>,
   inherited: ProofOnly<List<Int>>,
 ) -> Record {
+  proved require histogram.total_work <= 1 << 61
+  proved require every size in order.items() { size >= 1 }
+  proved require if memory is some(most) {
+    order.items() == newest(inherited, most) and histogram.holds(order.items())
+  } else {
+    order.size == 0
+  }
+
   Record {
     memory,
     table: IndexTable(histogram),
@@ -89,12 +113,39 @@ fn Record.start(
 // Counts a task that finished after `size` ticks. Returns true if that rebuilt the table.
 pub fn Record.learn(edit self, size: Int) -> Bool fails TooMuchWork {
   require size >= 1
+  claim fails == (old @histogram.total_work + size > Int.max_value())
+  claim @memory == old @memory and @inherited == old @inherited
+  claim if succeeds { @finished == old @finished + [size] }
+  claim if succeeds {
+    every other: Int {
+      @histogram.count(other)
+        == (old @histogram).count(other) + Int(other == size) - Int((old self).forgets_next(other))
+    }
+  }
+
+  claim if succeeds { result == (16 * (old @new_count + 1) >= old @learned_count) }
+  claim if succeeds and result { @is_fresh() }
+  claim if succeeds and not result {
+    identical(@table, old @table)
+      and @learned_count == old @learned_count
+      and @new_count == old @new_count + 1
+  }
+
+  claim never panics
+  claim terminates
 
   @histogram.add(size)
   @finished = proof_only(@finished + [size])
   if @memory is some(memory) {
-    if @order.size == memory and @order.pop_front() is some(oldest) { @histogram.remove(oldest) }
+    spec held = @order.items()
+    if @order.size == memory and @order.pop_front() is some(oldest) {
+      prove held.sum() == oldest + @order.items().sum()
+      @histogram.remove(oldest)
+    }
+
+    prove @histogram.total_work == @order.items().sum() + size
     @order.push_back(size)
+    prove @histogram.holds(@order.items())
   }
 
   @new_count += 1
@@ -114,4 +165,18 @@ pub spec fn Record.forgets_next(self, size: Int) -> Bool {
 // The table is built from the whole histogram, as it is now.
 pub spec fn Record.is_fresh(self) -> Bool {
   @histogram.has_bins(@table.bins) and @learned_count == @histogram.task_count and @new_count == 0
+}
+
+// It has this memory and a fresh table, and none of its tasks are from this run.
+pub spec fn Record.is_new(self, memory: Memory?) -> Bool {
+  @memory == memory and @is_fresh() and @finished.size == 0
+}
+
+// It holds the newest of these saved sizes that its memory allows.
+pub spec fn Record.starts_from(self, sizes: [Int]) -> Bool {
+  @inherited == sizes and @histogram.holds(newest(sizes, @memory else sizes.size))
+}
+
+pub spec fn Record.is_counted_by(self, bins: [Bin]) -> Bool {
+  @histogram.has_bins(bins) and bins.sum(bin => bin.size * bin.count) == @histogram.total_work
 }

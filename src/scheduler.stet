@@ -3,9 +3,9 @@
 part proofs/scheduler
 
 import json { Json }
-import ./histogram { Histogram }
+import ./histogram { Bin, Histogram }
 import ./index { Index }
-import ./learning { BadLearning, Learning }
+import ./learning { BadLearning, Learning, are_sound_bins, are_sound_sizes }
 import ./line { Line, Task, Waiter, is_first_highest }
 import ./record { Record }
 
@@ -71,6 +71,10 @@ pub type Scheduler<Kind: Key + Copy + Owned> {
     == @line.waiters().size
       + Int(@running is not none)
       + @records.sum(record => record.finished.size)
+  // Turns don't overlap, so this run's work fits in the clock, with a tick for each finished task.
+  claim @records.sum(record => record.finished.sum()) + @ready().sum(task => task.service)
+    <= @records.sum(record => record.finished.size)
+      + if @running is some(turn) { turn.start - turn.task.service } else { @latest }
   claim every method {
     @waiting_limit == old @waiting_limit and @memory == old @memory
   }
@@ -100,6 +104,8 @@ pub fn Scheduler.from_saved<Kind: Json + Key + Copy + Owned>(
   waiting_limit: Ticks,
   memory: Memory? = none,
 ) -> Scheduler<Kind> fails BadLearning {
+  claim if succeeds { result.is_new(waiting_limit, memory) }
+
   Scheduler.from_learning(learning.decode<Kind>(saved), waiting_limit, memory)
 }
 
@@ -108,19 +114,57 @@ fn Scheduler.from_learning(
   waiting_limit: Ticks,
   memory: Memory?,
 ) -> Scheduler<Kind> fails BadLearning {
+  claim succeeds == learned.suits(memory)
+  claim if succeeds {
+    result.is_new(waiting_limit, memory) and result.starts_from(learned)
+  }
+
+  claim never panics
+
   var scheduler = Scheduler<Kind>.new(waiting_limit, memory)
   match learned {
     :in_order(kinds) => for kind, sizes in kinds {
+      invariant scheduler.is_new(waiting_limit, memory)
+      invariant every done: Kind {
+        if kinds.get(done) is some(saved) and not _rest.has(done) {
+          are_sound_sizes(saved)
+            and scheduler.record_of(done) is some(record)
+            and record.starts_from(saved)
+        } else {
+          scheduler.record_of(done) is none
+        }
+      }
+
       scheduler.add_kind(kind, Record.from_sizes(sizes, memory))
     }
     :counted(_) if memory is not none => fail :no_order
-    :counted(kinds) => for kind, bins in kinds { scheduler.add_kind(kind, Record.from_bins(bins)) }
+    :counted(kinds) => for kind, bins in kinds {
+      invariant scheduler.is_new(waiting_limit, memory)
+      invariant every done: Kind {
+        if kinds.get(done) is some(saved) and not _rest.has(done) {
+          are_sound_bins(saved)
+            and scheduler.record_of(done) is some(record)
+            and record.histogram.has_bins(saved)
+        } else {
+          scheduler.record_of(done) is none
+        }
+      }
+
+      scheduler.add_kind(kind, Record.from_bins(bins))
+    }
   }
 
   scheduler
 }
 
 fn Scheduler.add_kind(edit self, kind: Kind, take record: Record) {
+  proved require @is_new(@waiting_limit, @memory) and record.is_new(@memory)
+  proved require @record_of(kind) is none
+  claim @is_new(@waiting_limit, @memory) and identical(@record_of(kind), some(old record))
+  claim every other: Kind {
+    other == kind or identical(@record_of(other), (old self).record_of(other))
+  }
+
   @kind_numbers[kind] = @records.size
   @records.push(record)
 }
@@ -147,7 +191,7 @@ pub fn Scheduler.submit(edit self, kind: Kind, now: Ticks) -> Int fails Misuse {
     if number < old @records.size {
       identical(record, (old @records)[number])
     } else {
-      record.histogram.task_count == 0 and record.finished.size == 0
+      record.histogram.task_count == 0 and record.inherited.size == 0 and record.is_new(@memory)
     }
   }
 
@@ -258,7 +302,8 @@ pub fn Scheduler.finish(edit self, now: Ticks) fails Misuse {
       and @records.size == old @records.size
       and every number, before in old @records {
         is_own = number == turn.task.kind_number
-        @records[number].finished
+        @records[number].inherited == before.inherited
+          and @records[number].finished
             == (if is_own { before.finished + [size_at_end(turn, now)] } else { before.finished })
           and every size: Int {
             @records[number].histogram.count(size)
@@ -290,23 +335,26 @@ pub fn Scheduler.finish(edit self, now: Ticks) fails Misuse {
     }
   }
 
-  claim never panics except [Scheduler.finish]
+  claim never panics except [too_many_tasks]
   claim terminates
 
   task = @task_after_turn(now)
+  proof work_fits(old self)
   @running = none
   edit record = @records[task.kind_number]
 
   // A task that was too quick for the clock still took some work, so it counts as one tick.
-  is_rebuilt = record.learn(max(task.service, 1)) catch _ {
-    panic(
-      "turns don't overlap, so they add at most the clock and a tick for each task to what was saved"
-    )
-  }
-
+  is_rebuilt = record.learn(max(task.service, 1)) catch _ { too_many_tasks(@next_id) }
   if is_rebuilt {
     @line.reindex(task.kind_number, service => record.table.at(service))
   }
+}
+
+// Saved work and a whole clock of new work leave room for a tick from each of 2^61 tasks.
+fn too_many_tasks(task_count: Int) -> never {
+  proved require task_count > 1 << 61
+
+  panic("a kind's total work overflowed after {task_count} tasks")
 }
 
 // Returns the index that `dispatch` would now use for a task of this kind with this much service.
@@ -346,25 +394,35 @@ pub fn Scheduler.ready_count(self) -> Size {
 pub fn Scheduler.save<Kind: Json + Key + Copy + Owned>(self) -> Text { learning.encode(@learned()) }
 
 fn Scheduler.learned(self) -> Learning<Kind> {
-  if @memory is none {
-    :counted(@by_kind(record => record.histogram.bins()))
-  } else {
-    :in_order(@by_kind(record => record.order.map(size => size)))
-  }
-}
+  claim @is_saved_as(result)
 
-// A kind is left out until one of its tasks has finished.
-fn Scheduler.by_kind<Kind: Key + Copy + Owned, Item: Owned>(
-  self,
-  tasks_in: fn(Record) -> List<Item>,
-) -> Map<Kind, List<Item>> {
-  var kinds = Map<Kind, List<Item>>()
+  var sizes = Map<Kind, List<Int>>(), bins = Map<Kind, List<Bin>>()
   for kind, number in @kind_numbers {
+    invariant every done: Kind {
+      if @record_of(done) is some(record)
+          and record.histogram.task_count > 0
+          and not _rest.has(done) {
+        if @memory is none {
+          bins.get(done) is some(saved) and record.is_counted_by(saved)
+        } else {
+          sizes.get(done) is some(saved) and saved == record.order.items()
+        }
+      } else {
+        not sizes.has(done) and not bins.has(done)
+      }
+    }
+
+    // A kind is left out until one of its tasks has finished.
     record = @records[number]
-    if record.histogram.task_count > 0 { kinds[kind] = tasks_in(record) }
+    if record.histogram.task_count == 0 { continue }
+    if @memory is none {
+      bins[kind] = record.histogram.bins()
+    } else {
+      sizes[kind] = record.order.map(size => size)
+    }
   }
 
-  kinds
+  if @memory is none { :counted(bins) } else { :in_order(sizes) }
 }
 
 fn Scheduler.move_clock(edit self, now: Ticks) {
@@ -385,6 +443,58 @@ fn make_ready(edit line: Line, records: [Record], task: Task) {
 }
 
 spec fn size_at_end(turn: Turn, now: Int) -> Int { max(turn.task.service + now - turn.start, 1) }
+
+spec fn Scheduler.record_of(self, kind: Kind) -> Record? {
+  @records.get(try @kind_numbers.get(kind))
+}
+
+// It has these settings and no tasks, its clock and ids are at 0, and every table is fresh.
+spec fn Scheduler.is_new(self, waiting_limit: Int, memory: Memory?) -> Bool {
+  @waiting_limit == waiting_limit
+    and @memory == memory
+    and @latest == 0
+    and @next_id == 0
+    and @ready().size == 0
+    and @running is none
+    and every record in @records { record.is_new(memory) }
+}
+
+// It has just the saved kinds, each with its saved tasks, or the newest that its memory allows.
+spec fn Scheduler.starts_from(self, learned: Learning<Kind>) -> Bool {
+  every kind: Kind {
+    record = @record_of(kind)
+    match learned {
+      :in_order(kinds) => if kinds.get(kind) is some(sizes) {
+        record is some(found) and found.starts_from(sizes)
+      } else {
+        record is none
+      }
+      :counted(kinds) => if kinds.get(kind) is some(bins) {
+        record is some(found) and found.histogram.has_bins(bins)
+      } else {
+        record is none
+      }
+    }
+  }
+}
+
+// The learning has just the kinds that have tasks held, with those tasks, in order if there's a
+// memory.
+spec fn Scheduler.is_saved_as(self, learned: Learning<Kind>) -> Bool {
+  (learned is :in_order(_)) == (@memory is not none) and every kind: Kind {
+    if @record_of(kind) is some(record) and record.histogram.task_count > 0 {
+      match learned {
+        :in_order(kinds) => kinds.get(kind) is some(sizes) and sizes == record.order.items()
+        :counted(kinds) => kinds.get(kind) is some(bins) and record.is_counted_by(bins)
+      }
+    } else {
+      match learned {
+        :in_order(kinds) => not kinds.has(kind)
+        :counted(kinds) => not kinds.has(kind)
+      }
+    }
+  }
+}
 
 // The waiting tasks, from the front of the line to the back.
 spec fn Scheduler.ready(self) -> List<Task> { tasks_of(@line.waiters()) }

@@ -25,3 +25,76 @@ proof fn tasks_without(waiters: [Waiter]) {
     tasks_of(waiters.without(at)) == tasks_of(waiters).without(at)
   }
 }
+
+// The running task's kind has room for it, whatever that kind started from.
+proof fn work_fits<Kind: Key + Copy + Owned>(scheduler: Scheduler<Kind>) {
+  claim if scheduler.running is some(turn) {
+    scheduler.records[turn.task.kind_number].histogram.total_work + turn.task.service
+      < (1 << 61) + turn.start + scheduler.next_id
+  }
+
+  prove every record in scheduler.records { record.finished.sum() >= 0 }
+  prove scheduler.ready().sum(task => task.service) >= 0
+  prove every record in scheduler.records {
+    record.finished.sum() <= scheduler.records.sum(any_record => any_record.finished.sum())
+  }
+}
+
+// Saves and starts again with the same memory, by the real calls but without the JSON between them.
+pub fn restart<Kind: Key + Copy + Owned>(
+  before: Scheduler<Kind>,
+  waiting_limit: Ticks,
+) -> Scheduler<Kind> fails BadLearning {
+  // What a scheduler saves is only ever refused for a kind with more than 2^61 of work.
+  claim if every record in before.records { record.histogram.total_work <= 1 << 61 } { succeeds }
+
+  // No task is lost or invented, and they'll be forgotten in the same order.
+  claim if succeeds {
+    every kind: Kind {
+      order_of(result, kind) == order_of(before, kind)
+        and every size: Int { count_of(result, kind, size) == count_of(before, kind, size) }
+    }
+  }
+
+  learned = before.learned()
+  after = Scheduler.from_learning(learned, waiting_limit, before.memory)
+  prove every kind: Kind {
+    every size: Int { count_of(after, kind, size) == count_of(before, kind, size) }
+  } by {
+    same_counts(before, learned, after, kind)
+  }
+
+  after
+}
+
+proof fn same_counts<Kind: Key + Copy + Owned>(
+  before: Scheduler<Kind>,
+  learned: Learning<Kind>,
+  after: Scheduler<Kind>,
+  kind: Kind,
+) {
+  require before.is_saved_as(learned), after.starts_from(learned), after.memory == before.memory
+  claim every size: Int { count_of(after, kind, size) == count_of(before, kind, size) }
+
+  if before.record_of(kind) is some(record) {
+    if record.histogram.task_count == 0 {
+      prove every size: Int { record.histogram.count(size) == 0 }
+    } else if after.record_of(kind) is some(restarted) {
+      prove every size: Int {
+        record.histogram.count(size) == restarted.histogram.count(size)
+      }
+    }
+  }
+}
+
+spec fn order_of<Kind: Key + Copy + Owned>(scheduler: Scheduler<Kind>, kind: Kind) -> List<Int> {
+  if scheduler.record_of(kind) is some(record) { record.order.items() } else { [] }
+}
+
+spec fn count_of<Kind: Key + Copy + Owned>(
+  scheduler: Scheduler<Kind>,
+  kind: Kind,
+  size: Int,
+) -> Int {
+  if scheduler.record_of(kind) is some(record) { record.histogram.count(size) } else { 0 }
+}
