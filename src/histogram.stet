@@ -12,7 +12,6 @@ pub type Histogram {
   claim every size, count in @counts { size >= 1 and count >= 1 }
   claim @task_count == @counts.values().sum()
   claim @total_work == @counts.entry_list().sum(entry => entry.key * entry.value)
-  claim @task_count <= @total_work
 
 // A histogram's sizes have to add up to an Int, since an index's work can be their whole sum.
 pub data TooMuchWork {}
@@ -57,6 +56,8 @@ fn Histogram.add_bin(edit self, bin: Bin) {
 
   claim never panics
 
+  proof work_bounds_count(self)
+  prove bin.count <= bin.size * bin.count
   @total_work += bin.size * bin.count
   @task_count += bin.count
   @counts[bin.size] = bin.count
@@ -70,6 +71,7 @@ pub fn Histogram.add(edit self, size: Int) fails TooMuchWork {
   claim if succeeds { @count(size) == (old self).count(size) + 1 }
   claim every other: Int { other == size or @count(other) == (old self).count(other) }
 
+  proof work_bounds_count(self)
   @total_work = @total_work.checked_add(size) else fail TooMuchWork {}
   @task_count += 1
   @counts.get_or_insert(size, 0) += 1
@@ -129,4 +131,13 @@ pub spec fn are_in_order(bins: [Bin]) -> Bool {
   every at, bin in bins {
     bin.size >= 1 and bin.count >= 1 and every earlier in 0..at { bins[earlier].size < bin.size }
   }
+}
+
+// So the count can't overflow before the total work does.
+proof fn work_bounds_count(histogram: Histogram) {
+  claim histogram.task_count <= histogram.total_work
+
+  spec entries = histogram.counts.entry_list()
+  prove histogram.task_count == entries.sum(entry => entry.value)
+  sum_le(entries, entry => entry.value, entry => entry.key * entry.value)
 }
