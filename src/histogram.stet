@@ -39,7 +39,6 @@ internal fn Histogram.from_bins(bins: [Bin]) -> Histogram {
     invariant histogram.has_bins(bins[..at])
     invariant histogram.total_work == bins[..at].sum(done => done.size * done.count)
 
-    prove bins[at + 1..].sum(later => later.size * later.count) >= 0
     histogram.add_bin(bin)
   }
 
@@ -57,7 +56,6 @@ fn Histogram.add_bin(edit self, bin: Bin) {
   claim never panics
 
   proof work_bounds_count(self)
-  prove bin.count <= bin.size * bin.count
   @total_work += bin.size * bin.count
   @task_count += bin.count
   @counts[bin.size] = bin.count
@@ -136,8 +134,4 @@ pub spec fn are_in_order(bins: [Bin]) -> Bool {
 // So the count can't overflow before the total work does.
 proof fn work_bounds_count(histogram: Histogram) {
   claim histogram.task_count <= histogram.total_work
-
-  spec entries = histogram.counts.entry_list()
-  prove histogram.task_count == entries.sum(entry => entry.value)
-  sum_le(entries, entry => entry.value, entry => entry.key * entry.value)
 }

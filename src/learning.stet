@@ -83,11 +83,7 @@ pub fn check_sizes(sizes: [Int]) fails BadLearning {
   claim succeeds == are_sound_sizes(sizes)
 
   var work = 0
-  for at, size in sizes {
-    invariant are_sound_sizes(sizes[..at]) and work == sizes[..at].sum()
-
-    work = work_with(work, size, 1)
-  }
+  for size in sizes { work = work_with(work, size, 1) }
 }
 
 pub fn check_bins(bins: [Bin]) fails BadLearning {

@@ -34,7 +34,6 @@ proof fn work_fits<Kind: Key + Copy + Owned>(scheduler: Scheduler<Kind>) {
   }
 
   prove every record in scheduler.records { record.finished.sum() >= 0 }
-  prove scheduler.ready().sum(task => task.service) >= 0
   prove every record in scheduler.records {
     record.finished.sum() <= scheduler.records.sum(any_record => any_record.finished.sum())
   }
