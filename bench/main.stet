@@ -1,7 +1,7 @@
 // Times the scheduler on large loads. Each line gives the time for one turn, which is a dispatch
 // and the preempt or finish that ends it, along with its share of submitting and learning.
 
-import gittins { Job, Scheduler, Ticks, max_ticks }
+import gittins { Job, Memory, Scheduler, Ticks, max_ticks }
 import random
 
 // `backlog` tasks are always ready, since each one that finishes is replaced. A task needs up to
@@ -54,6 +54,17 @@ fn time_comparison(job_count: Size) {
   Console.print(results.report(kind => "{kind}").trim_end())
 }
 
+// The jobs all arrive together, so each rebuild of the table ranks a long queue again.
+fn time_long_queue(memory: Memory?) {
+  var rng = random.new(1)
+  jobs = List.filled_by(100_000, _ => Job { kind: 0, arrival: 0, size: 1 + rng.below(20) })
+  start = Clock.monotonic()
+  _ = gittins.compare(jobs, waiting_limit: max_ticks, turn: 20, memory)
+  seconds = (Clock.monotonic() - start).float_seconds().to_fixed(2)
+  name = if memory is some(count) { "a memory of {count.with_commas()}" } else { "no memory" }
+  Console.print("{seconds.pad_start(5)} s to compare 100,000 jobs at once, with {name}")
+}
+
 fn main() {
   time_load(Load { name: "10 ready", backlog: 10 })
   time_load(Load { name: "1,000 ready", backlog: 1000 })
@@ -63,4 +74,7 @@ fn main() {
   time_load(Load { name: "10 ready, nearly all sizes differ", backlog: 10, max_turn: 1 << 30 })
   time_load(Load { name: "100,000 ready, 1,000 kinds", backlog: 100_000, kind_count: 1000 })
   time_comparison(10_000_000)
+  Console.print("")
+  time_long_queue(none)
+  for memory in [10_000, 1000, 100] { time_long_queue(memory) }
 }
