@@ -365,6 +365,8 @@ pub fn Scheduler.index(self, kind: Kind, service: Ticks) -> Index {
     result.finishes() == 1 and result.work() == service + 1
   }
 
+  claim never panics
+
   match @kind_numbers.get(kind) {
     some(number) => @records[number].table.at(service)
     none => Record.new(@memory).table.at(service)
@@ -378,6 +380,8 @@ pub fn Scheduler.histogram(self, kind: Kind) -> Histogram {
   } else {
     result.task_count == 0
   }
+
+  claim never panics
 
   number = @kind_numbers.get(kind) else return Histogram.new()
   @records[number].histogram
@@ -395,6 +399,7 @@ pub fn Scheduler.save<Kind: Json + Key + Copy + Owned>(self) -> Text { learning.
 
 fn Scheduler.learned(self) -> Learning<Kind> {
   claim @is_saved_as(result)
+  claim never panics
 
   var sizes = Map<Kind, List<Int>>(), bins = Map<Kind, List<Bin>>()
   for kind, number in @kind_numbers {
