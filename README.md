@@ -4,6 +4,7 @@ A preemptive scheduler for one server, for when a task's size isn't known in adv
 histogram of each kind's finished tasks, and from that computes a *Gittins index* for each amount of
 service: the best chance of finishing for each tick of further work. The ready task with the highest
 index runs, unless some task has passed the waiting limit, and then the longest waiter does. The
+scheduler can learn from just its recent tasks, and keep what it has learned across restarts. The
 package also simulates a list of jobs, to compare its mean waits with round-robin's.
 
 To use it, run `stet add DIR relief/gittins` in your project, where DIR is this folder.
@@ -45,7 +46,8 @@ fn main() {
 | `preempt(now)` | Ends the turn, and makes the task ready again. |
 | `finish(now)` | Ends the turn, and learns the task's size from the length of all its turns. |
 | `index(kind, service)` | Returns the index in use, as `finishes() / work()`. Compare two with `beats` and `ties`. |
-| `histogram(kind)`, `ready_count()` | Return the sizes so far, and how many tasks are waiting. |
+| `histogram(kind)`, `ready_count()` | Return the sizes held, and how many tasks are waiting. |
+| `save()` | Returns what's been learned, as JSON. It can be called during a turn. |
 
 The first four fail with a `Misuse` if they're out of order, or if the clock goes back. Times run
 from 0 to `max_ticks`, which is 2^62 - 1. The waiting limit is on the time since a task arrived or
@@ -54,6 +56,81 @@ work before you `preempt` it, or it can starve.
 
 To get indexes without a scheduler, `add` sizes to a `Histogram.new()`, and read
 `IndexTable.new(histogram).at(service)`. NOTES.md has the finer rules.
+
+## Choosing a memory
+`Scheduler<Kind>.new(waiting_limit, memory: 1000)` holds only the last 1,000 finished tasks of each
+kind, so its indexes follow a change in their sizes. With no memory, nothing is forgotten.
+
+Choose about as many tasks as your busiest kinds finish in the time that you can accept being out of
+date. A change has fully reached a kind's table after M more of its tasks, and up to a sixteenth
+more. Start with 1,000, and try others on your own jobs with `compare`. Too small a memory has two
+costs.
+- **Its indexes are noisy,** and it forgets rare sizes. The demo's sizes never change, and its mean
+  wait is 36.8 with a memory of 1,000 or none, 37.3 with 100, 60.4 with 10 and 120.5 with 1.
+- **It's slow on a long queue.** A full memory's table is rebuilt every M / 16 finishes, or at each
+  one if M is 16 or less, and a rebuild ranks all of that kind's waiting tasks again, at about 50 ns
+  each. So the time to drain a queue goes with the square of its length, divided by M. That hardly
+  shows while M is at least a tenth of the queue.
+
+| Memory | Time to compare 100,000 jobs of one kind that arrive together |
+|-|-:|
+| none | 0.6 s |
+| 10,000 | 0.8 s |
+| 1,000 | 4 s |
+| 100 | 32 s |
+
+## Saving and starting again
+Each run of this program starts from what the last one learned.
+
+```stet
+import io
+import json { Json }
+import relief/gittins { Scheduler }
+
+type Request = stock_check | supply_report
+
+Request is Json  // A variant needs this line to be saved. A number or a Text doesn't.
+
+const waiting_limit = 500
+const memory = 1000
+
+fn start(file: Path) -> Scheduler<Request> {
+  saved = io.read(file) catch io.Error { reason: :missing, .. } {
+    return Scheduler<Request>.new(waiting_limit, memory)
+  }
+
+  Scheduler<Request>.from_saved(saved, waiting_limit, memory)
+}
+
+fn main() {
+  file: Path = "learned.json"
+  var scheduler = start(file)
+  known = scheduler.histogram(:stock_check).task_count
+  Console.print("checks known: {known}")  // 0 in the first run, 1 in the second, and so on.
+
+  _ = scheduler.submit(:stock_check, 0)
+  _ = scheduler.dispatch(0)
+  scheduler.finish(2)
+  io.save(file, scheduler.save())
+}
+```
+
+The new scheduler has its own limit and memory and no tasks, and its clock and ids start at 0. A
+smaller memory keeps each kind's newest tasks. `from_saved` fails with a `BadLearning` that says
+why:
+
+| `BadLearning` | The saved learning |
+|-|-|
+| `malformed(reason)` | is cut short, isn't in the saved form, or has a kind that isn't of your type |
+| `size_below_one`, `count_below_one` | has such a size or count |
+| `kind_twice` | has a kind twice |
+| `too_much_work` | has a kind whose sizes add up to more than 2^61, which `save` doesn't warn of |
+| `no_order` | was saved without a memory, and the new scheduler has one |
+
+So if you may want a memory later, run with `memory: max_ticks` now, which keeps the order and
+forgets nothing. Cases are saved by name, so a file is refused once you rename or drop one that it
+has. There's no checksum, so damage that leaves a valid file isn't noticed. Before you release a
+program that saves, `stet release` will ask you to run `stet accept`.
 
 ## Comparing with round-robin
 ```stet
@@ -77,8 +154,13 @@ A job's *wait* is all the time between its arrival and its end in which it isn't
 *pause* is one unbroken part of that. `results.gittins` and `results.round_robin` have them for each
 job, for each kind and overall.
 
+`compare` also takes a `memory`, and `compare_from_saved(saved, jobs, waiting_limit, turn, memory)`
+starts from saved learning, which it refuses as `from_saved` does. Both apply only to the Gittins
+side. `results.learned.save()` lets a live server start from a simulation.
+
 demo/main.stet simulates a relief agency's server. Build it with
-`stet build demo/main.stet -o tmp/demo`, and `tmp/demo` prints the indexes that it learned, after this:
+`stet build demo/main.stet -o tmp/demo`, and `tmp/demo` prints the indexes that it learned, after
+this:
 
 ```text
                        mean wait               longest pause
@@ -89,8 +171,10 @@ all            50,000       36.8         85.6            501           30
 ```
 
 ## Size and speed
-No size is rounded. A kind's table has at most two rows for each different size that it has seen,
-however large the sizes are. These times are from bench/main.stet, and include learning.
+No size is rounded. A kind's table has at most two rows for each different size that it was built
+from, however large the sizes are. A memory adds an Int for each task held, however large M is. Ten
+million tasks, all of different sizes, take 0.3 s to save and under 3 s to start from. These times
+are from bench/main.stet, and include learning.
 
 | Load | Time for a turn |
 |-|-:|
@@ -117,10 +201,24 @@ million jobs, at 105 million turns for each policy, takes 12 s and 800 MB.
   `dispatch` takes out just the one that runs. A task keeps its id and kind, and its service is the
   length of its turns.
 - `finish` counts the task once, under its own kind, at its service or one tick, whichever is more.
-  It rebuilds that kind's table from the whole histogram if that has grown by a sixteenth. Nothing
-  else changes a histogram or a table.
+  It rebuilds that kind's table from the whole histogram if the tasks since its last build number a
+  sixteenth of those it was built from. Nothing else changes a histogram or a table.
+- With a memory of M, a kind's histogram is always exactly its last M tasks, or all of them if there
+  are fewer, counting those that it started with. With no memory, no task leaves it.
 - A call is refused exactly when it's out of order or the clock went back, and then nothing changes.
-- Those four calls always end, and `dispatch` and `preempt` never panic.
+- Those four calls always end. `dispatch`, `preempt`, `index` and `histogram` never panic, and nor
+  does `finish` until more than 2^61 tasks have been submitted, whatever learning it started from.
+
+**Saving.** These are about the learning before it's written as JSON and after it's read back. The
+JSON itself is only tested.
+- What's saved is exactly the tasks held, in order if there's a memory.
+- Learning is refused exactly when it has a size or a count below 1, bins out of order, a kind with
+  more than 2^61 of work, or no order for a scheduler with a memory. Checking it and starting from
+  it never panic.
+- The new scheduler has just the saved tasks, or the newest that its memory allows, and tables that
+  are built from all of those. Nothing is waiting or running, and its clock and ids are at 0.
+- Saving and starting again with the same memory loses no task, invents none and keeps their order.
+  It's only refused if a kind has more than 2^61 of work.
 
 **Indexes and tables**
 - Comparing two indexes gives the exact answer for any integers, and never overflows. Indexes can't
@@ -138,18 +236,20 @@ million jobs, at 105 million turns for each policy, takes 12 s and 800 MB.
 - `compare` is refused exactly when the jobs couldn't all be done by `max_ticks`.
 
 The proofs about a scheduler or a comparison are checked for kinds that are Ints. Those about
-`submit`, `finish` and `compare` cover the calls that don't panic. All of them assume that Stet's
+`submit`, `finish` and comparisons cover the calls that don't panic. All of them assume that Stet's
 standard library keeps its claims, and that memory doesn't run out. The definitions to read are
-`is_next` in src/scheduler.stet, `is_gittins_index` in src/index_table.stet and `sums_up` in
-src/comparison.stet. The lemmas are in src/proofs/.
+`is_next`, `is_saved_as` and `starts_from` in src/scheduler.stet, `Record` in src/record.stet,
+`is_gittins_index` in src/index_table.stet and `sums_up` in src/comparison.stet. The lemmas are in
+src/proofs/.
 
 ## What's checked at run time
 These would panic, and not give a wrong answer.
 - That arguments are in range, which the proofs take as given. A time or a limit runs from 0 to
-  `max_ticks`, so a negative time isn't a `Misuse`. A size, a turn or an index's work is at least 1,
-  an index's finishes aren't negative, and a table's service runs from 0 to 2^63 - 2.
-- The sums and lookups that are written in `submit` and `finish` themselves, such as the next id and
-  a histogram's total work. Those two can't overflow in fewer than 2^62 tasks.
+  `max_ticks`, so a negative time isn't a `Misuse`. A memory runs from 1 to `max_ticks`. A size, a
+  turn or an index's work is at least 1, an index's finishes aren't negative, and a table's service
+  runs from 0 to 2^63 - 2.
+- The sums and lookups that are written in `submit` itself, such as the next id, and a histogram's
+  total work in `finish`. Those two can't overflow in fewer than 2^61 tasks.
 - The sums and lookups in a simulation and its totals, and that it calls the scheduler in order.
 
 ## What's only tested
@@ -158,9 +258,15 @@ These would panic, and not give a wrong answer.
   a time for those up to about 2^60.
 - No simulated pause outlasts the limit by more than one turn for each other job.
 - In a simulation, making a job longer changes no job that ended before it.
-- The scheduler that a comparison returns has counted every job.
-- `mean`, the text and numbers of `report`, which `Misuse` a refusal gives, and that a drained line
-  shrinks its tree.
+- The scheduler that a comparison returns has counted every job. A comparison's memory and saved
+  learning reach the Gittins side and no other, and `compare_from_saved` refuses what it should.
+- That saved JSON reads back as it was written, for numbers, cases and any text, and that it's
+  refused if it's cut short, is malformed or has a kind twice.
+- `mean`, the text and numbers of `report`, which `Misuse` or `BadLearning` a refusal gives, and
+  that a drained line shrinks its tree. That space goes with the tasks held was only measured by
+  hand.
 
 Tests also compare tables with the definition, and every decision with a plain scheduler's, for up
-to 300 kinds, queues of 300 and clocks near 2^60. test/backlog.stet drains 200,000 tasks.
+to 300 kinds, queues of 300 and clocks near 2^60. They do so with memories and over restarts too.
+test/backlog.stet drains 200,000 tasks, test/long_queue.sh times 100,000 jobs under a memory, and
+test/readme.sh runs this page's example of saving.
