@@ -1,7 +1,10 @@
 # Notes
 
 ## Open questions about the spec
-None.
+- What should happen when a scale makes a kind's sizes too large? The ticket gives no limit, but
+  rule 10 needs one. For now the start is refused with `too_much_work` if the tasks that a kind
+  would hold add up to more than 2^61 once they're scaled. Those that the memory drops don't count
+  toward that, since they can't overflow anything.
 
 ## Rules that must always hold
 1. The ready task with the highest index runs, unless some task has passed the waiting limit. Then
@@ -10,14 +13,17 @@ None.
 3. Indexes are compared exactly, however large their integers are.
 4. A table gives the true Gittins index of its histogram, at every amount of service.
 5. Every finished task is counted once, under its own kind, at the size that it had. Only a memory
-   makes a histogram forget one.
+   makes a histogram forget one, and only a scale changes its size.
 6. No task is lost or kept from having turns, and the server never idles while one is ready.
 7. The comparison is fair: both policies get the same jobs and turns, and waits are measured alike.
 8. With a memory of M, a kind's histogram is exactly its last M finished tasks, or all of them if
    there are fewer, counting those that it started with.
 9. Saving and starting again with the same memory loses no task held, invents none, and keeps the
    order in which they'll be forgotten.
-10. No saved learning that's accepted can make a later call overflow or panic.
+10. No saved learning that's accepted can make a later call overflow or panic, at any scale.
+11. A scheduler that starts with a scale holds the same tasks as it would without one, each at its
+    scaled size, and forgets them in the same order.
+12. A scale whose two numbers are equal changes nothing.
 
 ## Other rules
 - The waiting limit measures the time since a task arrived or last ran, and a task that has passed
@@ -47,7 +53,15 @@ None.
 - Saved learning is refused whole if it's cut short or malformed, has a size or a count below 1, has
   a kind twice, or has a kind whose sizes add up to more than 2^61. That goes for the tasks that a
   smaller memory would drop too. Bins that aren't in rising order of size are malformed.
-- In a comparison, a memory and saved learning apply only to the Gittins side.
+- A scale is "N for D", each from 1 to `max_ticks`. A saved size becomes size × N / D, worked out
+  exactly and rounded up. Sizes that become equal share a bin, and tables are built from the new
+  sizes.
+- A scale applies once, to the saved sizes of every kind. The waiting limit, the memory, a
+  comparison's jobs and turns, and tasks that finish later aren't scaled. A later save holds the
+  sizes as they then are, with nothing of the scale.
+- Learning that's refused with no scale is refused at every scale, even one that would bring its
+  sizes under 2^61. If several kinds have bad sizes or too much work, the reason is the first one's.
+- In a comparison, a memory, saved learning and its scale apply only to the Gittins side.
 - In a simulation, jobs that arrive together get in line in the order that they were listed, and
   ahead of a task whose turn ends at that tick. Switching tasks takes no time.
 - A simulation whose jobs wouldn't all be done by `max_ticks` fails before it starts.
