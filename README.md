@@ -115,6 +115,13 @@ fn main() {
 }
 ```
 
+A new project isn't allowed to touch any file, so this won't build until you let it edit that one.
+Run `stet needs --fix`, or add this line under `limits src/main.stet` in your package.stet:
+
+```text
+  may edit learned.json
+```
+
 The new scheduler has its own limit and memory and no tasks, and its clock and ids start at 0. A
 smaller memory keeps each kind's newest tasks. `from_saved` fails with a `BadLearning` that says
 why:
@@ -269,4 +276,4 @@ These would panic, and not give a wrong answer.
 Tests also compare tables with the definition, and every decision with a plain scheduler's, for up
 to 300 kinds, queues of 300 and clocks near 2^60. They do so with memories and over restarts too.
 test/backlog.stet drains 200,000 tasks, test/long_queue.sh times 100,000 jobs under a memory, and
-test/readme.sh runs this page's example of saving.
+test/readme.sh runs this page's example of saving in a new project.
