@@ -9,6 +9,7 @@ import ./src/histogram
 import ./src/index
 import ./src/index_table
 import ./src/learning
+import ./src/scale
 import ./src/scheduler
 import ./src/simulation
 
@@ -17,6 +18,7 @@ pub type Misuse = scheduler.Misuse
 pub type BadLearning = learning.BadLearning
 pub type Ticks = scheduler.Ticks
 pub type Memory = scheduler.Memory
+pub type Scale = scale.Scale
 pub const max_ticks = scheduler.max_ticks
 
 pub type Index = index.Index

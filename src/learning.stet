@@ -2,9 +2,10 @@
 
 import json { Json, RawJson }
 import ./histogram { Bin, are_in_order }
+import ./scale { Scale }
 
-// The most that one kind's saved sizes can add up to. A whole clock of new work then still fits in
-// an Int, with room for the tasks that were too quick for the clock.
+// The most that one kind's saved sizes can add up to, before or after they're scaled. A whole clock
+// of new work then still fits in an Int, with room for the tasks that were too quick for the clock.
 pub const max_saved_work = 1 << 61
 
 // A scheduler with a memory saves each task's size, oldest first. Those are never run together into
@@ -98,6 +99,29 @@ pub fn check_bins(bins: [Bin]) fails BadLearning {
       fail BadLearning.malformed("a kind's bins aren't in rising order of size")
     }
   }
+}
+
+// Scales sizes that have been checked, and fails if that makes them too much work.
+pub fn scale_sizes(sizes: [Int], scale: Scale) -> List<Int> fails BadLearning {
+  scaled = sizes.map(size => scale.apply(size) else fail BadLearning.too_much_work)
+  check_sizes(scaled)
+  scaled
+}
+
+// Does the same for bins. Scaling keeps them in order, so sizes that become equal are neighbors.
+pub fn scale_bins(bins: [Bin], scale: Scale) -> List<Bin> fails BadLearning {
+  var scaled = List<Bin>()
+  for bin in bins {
+    size = scale.apply(bin.size) else fail :too_much_work
+    if edit scaled.last() is some(last) and last.size == size {
+      last.count += bin.count
+    } else {
+      scaled.push(Bin { size, count: bin.count })
+    }
+  }
+
+  check_bins(scaled)
+  scaled
 }
 
 // Adds `count` tasks of one size to a kind's total work.

@@ -1,9 +1,10 @@
 import io
 import random
 import system { FakeDisk }
-import ./helpers { finishes, held }
+import ./helpers { finishes, held, refusal, saved_after, start }
 import ./index { Index }
 import ./plain { PlainScheduler }
+import ./scale { Scale }
 import ./scheduler { Memory, Scheduler, max_ticks }
 
 // Files in these forms have to stay readable.
@@ -30,16 +31,6 @@ test "a save during a turn has nothing of unfinished tasks, and the turn goes on
   expect scheduler.save() == before
   scheduler.finish(now + 2)
   expect scheduler.histogram("new").count(2) == 1 and scheduler.dispatch(now + 2) == 2
-}
-
-fn saved_after(sizes: [Int], memory: Memory?) -> Text {
-  var scheduler = Scheduler<Text>.new(max_ticks, memory), now = 0
-  finishes(edit scheduler, edit now, "a", sizes)
-  scheduler.save()
-}
-
-fn start(saved: [u8], memory: Memory? = none) -> Scheduler<Text> {
-  Scheduler<Text>.from_saved(saved, max_ticks, memory)
 }
 
 test "files in both forms are read" {
@@ -119,11 +110,6 @@ test "bad bins are refused" {
 
   saved = without_order.replace(`9,"count":1`, "{size},\"count\":{count}")
   expect refusal(saved, none) == reason
-}
-
-fn refusal(saved: Str, memory: Memory?) -> BadLearning? {
-  _ = start(saved, memory) catch reason { return reason }
-  none
 }
 
 test "a kind can't be there twice, however it's spelled" {
@@ -213,6 +199,30 @@ test "over many restarts, histograms and indexes agree with the plain rules" (
     scheduler = Scheduler<Int>.from_saved(scheduler.save(), 0, memory)
     model = model.restarted(0, memory)
     for kind in 0..2 { expect_agreement(scheduler, model, kind, rng.below(13)) }
+  }
+}
+
+test "over many restarts with scales, histograms and indexes agree with the plain rules" (
+  seed: u32,
+  memories: Memories,
+) {
+  var rng = random.new(seed), scheduler = Scheduler<Int>.new(0, memory: 20)
+  var model = PlainScheduler { waiting_limit: 0, memory: 20 }
+  for run in 0..memories.size + 3 {
+    var now = 0
+    for _ in 0..rng.below(50) {
+      kind = rng.below(2)
+      size = 1 + rng.below(12)
+      finishes(edit scheduler, edit now, kind, [size])
+      model.learn(kind, size)
+      expect_agreement(scheduler, model, kind, rng.below(30))
+    }
+
+    memory: Memory? = if run < memories.size { memories[run] } else { none }
+    scale = Scale { new_ticks: 1 + rng.below(6), saved_ticks: 1 + rng.below(6) }
+    scheduler = Scheduler<Int>.from_saved(scheduler.save(), 0, memory, scale)
+    model = model.restarted(0, memory).scaled(scale.new_ticks, scale.saved_ticks)
+    for kind in 0..2 { expect_agreement(scheduler, model, kind, rng.below(30)) }
   }
 }
 

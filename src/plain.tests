@@ -84,6 +84,21 @@ pub fn PlainScheduler.restarted(self, waiting_limit: Int, memory: Int?) -> Plain
   PlainScheduler { waiting_limit, memory, finished: kept, learned: kept }
 }
 
+// Changes the sizes of a scheduler that has just restarted. What took `then` ticks takes `now`.
+pub fn PlainScheduler.scaled(self, now: Int, then: Int) -> PlainScheduler {
+  var scaled = Map<Int, List<Int>>()
+  for kind, sizes in @finished {
+    scaled[kind] = sizes.map(size => Int(plain_scaled(size, now, then)))
+  }
+
+  PlainScheduler { ..self, finished: scaled, learned: scaled }
+}
+
+pub fn plain_scaled(size: Int, now: Int, then: Int) -> i128 {
+  product = i128(size) * now
+  if product % then == 0 { product / then } else { product / then + 1 }
+}
+
 // Goes one tick at a time, and has every ready task count that tick. With a limit of -1, every task
 // has always passed it, so the plain scheduler takes turns.
 pub fn plain_delays(jobs: [Job<Int>], turn: Int, waiting_limit: Int) -> List<Delay> {

@@ -3,6 +3,7 @@
 import ./histogram { Bin, Histogram, TooMuchWork }
 import ./index_table { IndexTable }
 import ./learning { BadLearning, are_sound_bins, are_sound_sizes, check_bins, check_sizes }
+import ./scale { Scale }
 import ./scheduler { Memory }
 
 // A table is rebuilt when the new tasks number one for every this many that it was built from.
@@ -10,7 +11,7 @@ const relearn_share = 16
 
 // With a memory, `order` has the histogram's sizes, oldest first. The table was built from
 // `learned_count` tasks, and `new_count` have finished since. Only proofs see the last two fields,
-// which are the saved sizes that it started from, if those had an order, and every size since.
+// which are the sizes that it held at the start, if those had an order, and every size since.
 pub type Record {
   pub readonly memory: Memory?,
   pub readonly histogram: Histogram,
@@ -55,14 +56,15 @@ pub fn Record.new(memory: Memory?) -> Record {
   Record.start(memory, Histogram.new(), Deque(), proof_only([]))
 }
 
-// Starts from saved sizes, oldest first, and keeps as many of the newest as the memory allows.
-pub fn Record.from_sizes(sizes: [Int], memory: Memory?) -> Record fails BadLearning {
+// Starts from saved sizes, oldest first, and keeps as many of the newest as the memory allows. Only
+// those are scaled, so one that's dropped can't make a scale too large.
+pub fn Record.from_sizes(sizes: [Int], memory: Memory?, scale: Scale) -> Record fails BadLearning {
   claim succeeds == are_sound_sizes(sizes)
   claim if succeeds { result.is_new(memory) and result.starts_from(sizes) }
   claim never panics
 
   check_sizes(sizes)
-  kept = sizes.last_items(memory else sizes.size)
+  kept = learning.scale_sizes(sizes.last_items(memory else sizes.size), scale)
   var histogram = Histogram.new()
   for at, size in kept {
     invariant histogram.holds(kept[..at])
@@ -70,18 +72,20 @@ pub fn Record.from_sizes(sizes: [Int], memory: Memory?) -> Record fails BadLearn
     histogram.add(size) catch _ { panic("the sizes' total was checked") }
   }
 
-  order = if memory is none { Deque<Int>() } else { Deque.of(copy kept) }
-  Record.start(memory, histogram, order, proof_only(sizes))
+  spec inherited = kept
+  order = if memory is none { Deque<Int>() } else { Deque.of(kept) }
+  Record.start(memory, histogram, order, proof_only(inherited))
 }
 
 // Starts from saved bins. They have no order, so there can't be a memory.
-pub fn Record.from_bins(bins: [Bin]) -> Record fails BadLearning {
+pub fn Record.from_bins(bins: [Bin], scale: Scale) -> Record fails BadLearning {
   claim succeeds == are_sound_bins(bins)
   claim if succeeds { result.is_new(none) and result.histogram.has_bins(bins) }
   claim never panics
 
   check_bins(bins)
-  Record.start(none, Histogram.from_bins(bins), Deque(), proof_only([]))
+  histogram = Histogram.from_bins(learning.scale_bins(bins, scale))
+  Record.start(none, histogram, Deque(), proof_only([]))
 }
 
 fn Record.start(

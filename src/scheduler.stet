@@ -8,6 +8,7 @@ import ./index { Index }
 import ./learning { BadLearning, Learning, are_sound_bins, are_sound_sizes }
 import ./line { Line, Task, Waiter, is_first_highest }
 import ./record { Record }
+import ./scale { Scale, unscaled }
 
 // This is half of what an Int holds, so two times can always be added. In nanoseconds it's 146
 // years.
@@ -98,21 +99,23 @@ pub fn Scheduler.new(waiting_limit: Ticks, memory: Memory? = none) -> Scheduler<
 }
 
 // Starts a new scheduler from what `save` returned, in this run or an earlier one. With a memory,
-// it keeps that many of each kind's newest tasks.
+// it keeps that many of each kind's newest tasks. The scale applies to the saved sizes alone.
 pub fn Scheduler.from_saved<Kind: Json + Key + Copy + Owned>(
   saved: [u8],
   waiting_limit: Ticks,
   memory: Memory? = none,
+  scale: Scale = unscaled,
 ) -> Scheduler<Kind> fails BadLearning {
   claim if succeeds { result.is_new(waiting_limit, memory) }
 
-  Scheduler.from_learning(learning.decode<Kind>(saved), waiting_limit, memory)
+  Scheduler.from_learning(learning.decode<Kind>(saved), waiting_limit, memory, scale)
 }
 
 fn Scheduler.from_learning(
   learned: Learning<Kind>,
   waiting_limit: Ticks,
   memory: Memory?,
+  scale: Scale,
 ) -> Scheduler<Kind> fails BadLearning {
   claim succeeds == learned.suits(memory)
   claim if succeeds {
@@ -135,7 +138,7 @@ fn Scheduler.from_learning(
         }
       }
 
-      scheduler.add_kind(kind, Record.from_sizes(sizes, memory))
+      scheduler.add_kind(kind, Record.from_sizes(sizes, memory, scale))
     }
     :counted(_) if memory is not none => fail :no_order
     :counted(kinds) => for kind, bins in kinds {
@@ -150,7 +153,7 @@ fn Scheduler.from_learning(
         }
       }
 
-      scheduler.add_kind(kind, Record.from_bins(bins))
+      scheduler.add_kind(kind, Record.from_bins(bins, scale))
     }
   }
 

@@ -56,7 +56,7 @@ pub fn restart<Kind: Key + Copy + Owned>(
   }
 
   learned = before.learned()
-  after = Scheduler.from_learning(learned, waiting_limit, before.memory)
+  after = Scheduler.from_learning(learned, waiting_limit, before.memory, unscaled)
   prove every kind: Kind {
     every size: Int { count_of(after, kind, size) == count_of(before, kind, size) }
   } by {
