@@ -9,7 +9,7 @@ import ./src/histogram
 import ./src/index
 import ./src/index_table
 import ./src/learning
-import ./src/scale
+import ./src/scale { unscaled }
 import ./src/scheduler
 import ./src/simulation
 
@@ -55,17 +55,19 @@ pub fn compare<Kind: Key + Copy + Owned>(
   comparison.compare(jobs, Scheduler<Kind>.new(waiting_limit, memory), turn)
 }
 
-// Does the same under a scheduler that starts from what `Scheduler.save` returned.
+// Does the same under a scheduler that starts from what `Scheduler.save` returned. The scale
+// applies to the saved sizes, and not to the jobs, the limit or the turn.
 pub fn compare_from_saved<Kind: Json + Key + Copy + Owned>(
   saved: [u8],
   jobs: [Job<Kind>],
   waiting_limit: Ticks,
   turn: Length = 1,
   memory: Memory? = none,
+  scale: Scale = unscaled,
 ) -> Comparison<Kind> fails BadLearning | ClockOverflow {
   claim if succeeds {
     result.gittins.sums_up(jobs) and result.round_robin.sums_up(jobs)
   }
 
-  comparison.compare(jobs, Scheduler<Kind>.from_saved(saved, waiting_limit, memory), turn)
+  comparison.compare(jobs, Scheduler<Kind>.from_saved(saved, waiting_limit, memory, scale), turn)
 }

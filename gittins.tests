@@ -172,21 +172,43 @@ test "a comparison can start from the scheduler that another returned" {
   expect jobs.all(job => second.learned.histogram(job.kind).task_count == 2)
 }
 
+test "a comparison scales what was saved, and not its jobs or turns" {
+  saved = compare(five_jobs()[..2], 100).learned.save()
+  jobs: List<Job<Text>> = [
+    Job { kind: "report", arrival: 0, size: 6000 },
+    Job { kind: "check", arrival: 0, size: 2000 },
+  ]
+
+  as_saved = compare_from_saved(saved, jobs, waiting_limit: 100_000, turn: 1000)
+  expect as_saved.gittins.delays.map(delay => delay.wait) == [2000, 1000]
+  expect as_saved.round_robin.delays.map(delay => delay.wait) == [2000, 2000]
+
+  scale = Scale { new_ticks: 1000, saved_ticks: 1 }
+  scaled = compare_from_saved(saved, jobs, waiting_limit: 100_000, turn: 1000, scale: scale)
+  expect scaled.gittins.delays.map(delay => delay.wait) == [2000, 0]
+  expect scaled.round_robin == as_saved.round_robin and scaled.learned.waiting_limit == 100_000
+  expect scaled.learned.histogram("report").bins() == [Bin { size: 6000, count: 2 }]
+  expect scaled.learned.histogram("check").bins() == [Bin { size: 2000, count: 2 }]
+}
+
 test "a comparison refuses the learning that a scheduler would, and jobs that outlast the clock" {
   saved = compare(five_jobs(), 100).learned.save()
   expect compare_from_saved(saved, five_jobs(), 100, memory: 3) fails BadLearning.no_order
   expect compare_from_saved(saved[..saved.size - 1], five_jobs(), 100) fails BadLearning.malformed(
     _
   )
+  huge = Scale { new_ticks: max_ticks, saved_ticks: 1 }
+  expect compare_from_saved(saved, five_jobs(), 100, scale: huge) fails BadLearning.too_much_work
   late: List<Job<Text>> = [Job { kind: "check", arrival: max_ticks, size: 1 }]
   expect compare_from_saved(saved, late, 100) fails ClockOverflow {}
 }
 
-test "a comparison from saved learning agrees with a plain simulation" (
+test "a comparison from saved learning agrees with a plain simulation, with a scale or without" (
   seeds: (u32, u32),
   turn: SmallTurn,
   limit: SmallLimit,
   memories: (SmallMemory, SmallMemory?),
+  ticks: (SmallTurn, SmallTurn),
 ) {
   // Each earlier job ends before the next arrives, so the order that they finish in is known.
   var earlier = draw_jobs(seeds.0, 1)
@@ -201,6 +223,12 @@ test "a comparison from saved learning agrees with a plain simulation" (
   results = compare_from_saved(saved, jobs, limit, turn, memories.1)
   expect results.gittins.delays == plain_delays_from(model.restarted(limit, memories.1), jobs, turn)
   expect results.round_robin == compare(jobs, limit, turn).round_robin
+
+  scale = Scale { new_ticks: ticks.0, saved_ticks: ticks.1 }
+  scaled = compare_from_saved(saved, jobs, limit, turn, memories.1, scale)
+  model = model.restarted(limit, memories.1).scaled(ticks.0, ticks.1)
+  expect scaled.gittins.delays == plain_delays_from(model, jobs, turn)
+  expect scaled.round_robin == results.round_robin
 }
 
 test "each delay agrees with a plain simulation on a clock of any scale" (
