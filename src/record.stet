@@ -64,7 +64,12 @@ pub fn Record.from_sizes(sizes: [Int], memory: Memory?, scale: Scale) -> Record 
   claim never panics
 
   check_sizes(sizes)
-  kept = learning.scale_sizes(sizes.last_items(memory else sizes.size), scale)
+  kept = sizes.last_items(memory else sizes.size)
+  if scale.is_one() { return Record.from_kept(kept, memory) }  // This only saves time.
+  Record.from_kept(learning.scale_sizes(kept, scale), memory)
+}
+
+fn Record.from_kept(kept: [Int], memory: Memory?) -> Record {
   var histogram = Histogram.new()
   for at, size in kept {
     invariant histogram.holds(kept[..at])
@@ -72,9 +77,8 @@ pub fn Record.from_sizes(sizes: [Int], memory: Memory?, scale: Scale) -> Record 
     histogram.add(size) catch _ { panic("the sizes' total was checked") }
   }
 
-  spec inherited = kept
-  order = if memory is none { Deque<Int>() } else { Deque.of(kept) }
-  Record.start(memory, histogram, order, proof_only(inherited))
+  order = if memory is none { Deque<Int>() } else { Deque.of(copy kept) }
+  Record.start(memory, histogram, order, proof_only(kept))
 }
 
 // Starts from saved bins. They have no order, so there can't be a memory.
@@ -84,7 +88,12 @@ pub fn Record.from_bins(bins: [Bin], scale: Scale) -> Record fails BadLearning {
   claim never panics
 
   check_bins(bins)
-  histogram = Histogram.from_bins(learning.scale_bins(bins, scale))
+  histogram = if scale.is_one() {
+    Histogram.from_bins(bins)
+  } else {
+    Histogram.from_bins(learning.scale_bins(bins, scale))
+  }
+
   Record.start(none, histogram, Deque(), proof_only([]))
 }
 

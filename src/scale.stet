@@ -11,3 +11,5 @@ pub const unscaled = Scale { new_ticks: 1, saved_ticks: 1 }
 internal fn Scale.apply(self, size: Int) -> Int? {
   size.mul_div(@new_ticks, @saved_ticks, :ceiling)
 }
+
+internal fn Scale.is_one(self) -> Bool { @new_ticks == @saved_ticks }
