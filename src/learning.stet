@@ -1,8 +1,9 @@
 // What a scheduler has learned, in the form that's saved, and the checks on reading it back.
 
 import json { Json, RawJson }
-import ./histogram { Bin, are_in_order }
-import ./scale { Scale }
+import ./histogram { Bin, are_in_order, count_in }
+import ./record { newest }
+import ./scale { Scale, keeps_order }
 
 // The most that one kind's saved sizes can add up to, before or after they're scaled. A whole clock
 // of new work then still fits in an Int, with room for the tasks that were too quick for the clock.
@@ -103,15 +104,39 @@ pub fn check_bins(bins: [Bin]) fails BadLearning {
 
 // Scales sizes that have been checked, and fails if that makes them too much work.
 pub fn scale_sizes(sizes: [Int], scale: Scale) -> List<Int> fails BadLearning {
+  proved require every size in sizes { size >= 1 }
+  claim succeeds == (scale.sizes(sizes).sum() <= 1 << 61)
+  claim if succeeds { result == scale.sizes(sizes) and are_sound_sizes(result) }
+  claim never panics
+
+  // So a size that an Int can't hold is too much work by itself.
+  prove every size in scale.sizes(sizes) { 1 <= size }
+  prove every size in sizes { scale.size(size) <= scale.sizes(sizes).sum() }
   scaled = sizes.map(size => scale.apply(size) else fail BadLearning.too_much_work)
+  prove scaled == scale.sizes(sizes)
   check_sizes(scaled)
   scaled
 }
 
 // Does the same for bins. Scaling keeps them in order, so sizes that become equal are neighbors.
 pub fn scale_bins(bins: [Bin], scale: Scale) -> List<Bin> fails BadLearning {
+  proved require are_sound_bins(bins)
+  claim succeeds == (scale.work(bins) <= 1 << 61)
+  claim if succeeds {
+    are_sound_bins(result) and every size: Int { count_in(result, size) == scale.count(bins, size) }
+  }
+
+  claim never panics
+
   var scaled = List<Bin>()
-  for bin in bins {
+  for at, bin in bins {
+    invariant are_in_order(scaled)
+    invariant if scaled.last() is some(top) { at > 0 and top.size == scale.size(bins[at - 1].size) }
+    invariant scaled.sum(done => done.count) <= bins[..at].sum(done => done.size * done.count)
+    invariant scaled.sum(done => done.size * done.count) == scale.work(bins[..at])
+    invariant every other: Int { count_in(scaled, other) == scale.count(bins[..at], other) }
+
+    proof keeps_order(scale, bins[max(at - 1, 0)].size, bin.size)
     size = scale.apply(bin.size) else fail :too_much_work
     if edit scaled.last() is some(last) and last.size == size {
       last.count += bin.count
@@ -133,12 +158,24 @@ fn work_with(work: Int, size: Int, count: Int) -> Int fails BadLearning {
   Int(total)
 }
 
-// A scheduler with this memory can start from it.
-pub spec fn Learning.suits(self, memory: Int?) -> Bool {
+// A scheduler with this memory and scale can start from it.
+pub spec fn Learning.suits(self, memory: Int?, scale: Scale) -> Bool {
   match self {
-    :in_order(kinds) => every _, sizes in kinds { are_sound_sizes(sizes) }
-    :counted(kinds) => memory is none and every _, bins in kinds { are_sound_bins(bins) }
+    :in_order(kinds) => every _, sizes in kinds { sizes_suit(sizes, memory, scale) }
+    :counted(kinds) => memory is none and every _, bins in kinds { bins_suit(bins, scale) }
   }
+}
+
+pub spec fn sizes_suit(sizes: [Int], memory: Int?, scale: Scale) -> Bool {
+  claim if scale.new_ticks == scale.saved_ticks { result == are_sound_sizes(sizes) }
+
+  are_sound_sizes(sizes) and scale.sizes(newest(sizes, memory else sizes.size)).sum() <= 1 << 61
+}
+
+pub spec fn bins_suit(bins: [Bin], scale: Scale) -> Bool {
+  claim if scale.new_ticks == scale.saved_ticks { result == are_sound_bins(bins) }
+
+  are_sound_bins(bins) and scale.work(bins) <= 1 << 61
 }
 
 pub spec fn are_sound_sizes(sizes: [Int]) -> Bool {

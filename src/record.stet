@@ -1,8 +1,8 @@
 // What's been learned about one kind of task.
 
-import ./histogram { Bin, Histogram, TooMuchWork }
+import ./histogram { Bin, Histogram, TooMuchWork, bins_give_counts, count_in }
 import ./index_table { IndexTable }
-import ./learning { BadLearning, are_sound_bins, are_sound_sizes, check_bins, check_sizes }
+import ./learning { BadLearning, are_sound_sizes, bins_suit, check_bins, check_sizes, sizes_suit }
 import ./scale { Scale }
 import ./scheduler { Memory }
 
@@ -59,8 +59,8 @@ pub fn Record.new(memory: Memory?) -> Record {
 // Starts from saved sizes, oldest first, and keeps as many of the newest as the memory allows. Only
 // those are scaled, so one that's dropped can't make a scale too large.
 pub fn Record.from_sizes(sizes: [Int], memory: Memory?, scale: Scale) -> Record fails BadLearning {
-  claim succeeds == are_sound_sizes(sizes)
-  claim if succeeds { result.is_new(memory) and result.starts_from(sizes) }
+  claim succeeds == sizes_suit(sizes, memory, scale)
+  claim if succeeds { result.is_new(memory) and result.starts_from(sizes, scale) }
   claim never panics
 
   check_sizes(sizes)
@@ -70,6 +70,10 @@ pub fn Record.from_sizes(sizes: [Int], memory: Memory?, scale: Scale) -> Record 
 }
 
 fn Record.from_kept(kept: [Int], memory: Memory?) -> Record {
+  proved require are_sound_sizes(kept) and kept.size <= (memory else kept.size)
+  claim result.is_new(memory) and result.inherited == kept and result.histogram.holds(kept)
+  claim never panics
+
   var histogram = Histogram.new()
   for at, size in kept {
     invariant histogram.holds(kept[..at])
@@ -83,17 +87,23 @@ fn Record.from_kept(kept: [Int], memory: Memory?) -> Record {
 
 // Starts from saved bins. They have no order, so there can't be a memory.
 pub fn Record.from_bins(bins: [Bin], scale: Scale) -> Record fails BadLearning {
-  claim succeeds == are_sound_bins(bins)
-  claim if succeeds { result.is_new(none) and result.histogram.has_bins(bins) }
+  claim succeeds == bins_suit(bins, scale)
+  claim if succeeds { result.is_new(none) and result.starts_from_bins(bins, scale) }
   claim never panics
 
   check_bins(bins)
-  histogram = if scale.is_one() {
-    Histogram.from_bins(bins)
-  } else {
-    Histogram.from_bins(learning.scale_bins(bins, scale))
-  }
+  if scale.is_one() { return Record.from_sound_bins(bins) }  // This only saves time.
+  Record.from_sound_bins(learning.scale_bins(bins, scale))
+}
 
+fn Record.from_sound_bins(bins: [Bin]) -> Record {
+  proved require learning.are_sound_bins(bins)
+  claim result.is_new(none)
+  claim every size: Int { result.histogram.count(size) == count_in(bins, size) }
+  claim never panics
+
+  histogram = Histogram.from_bins(bins)
+  proof bins_give_counts(histogram, bins)
   Record.start(none, histogram, Deque(), proof_only([]))
 }
 
@@ -185,9 +195,14 @@ pub spec fn Record.is_new(self, memory: Memory?) -> Bool {
   @memory == memory and @is_fresh() and @finished.size == 0
 }
 
-// It holds the newest of these saved sizes that its memory allows.
-pub spec fn Record.starts_from(self, sizes: [Int]) -> Bool {
-  @inherited == sizes and @histogram.holds(newest(sizes, @memory else sizes.size))
+// It holds the newest of these saved sizes that its memory allows, each at its scaled size.
+pub spec fn Record.starts_from(self, sizes: [Int], scale: Scale) -> Bool {
+  @inherited == scale.sizes(newest(sizes, @memory else sizes.size)) and @histogram.holds(@inherited)
+}
+
+// It holds the tasks in these saved bins, each at its scaled size.
+pub spec fn Record.starts_from_bins(self, bins: [Bin], scale: Scale) -> Bool {
+  every size: Int { @histogram.count(size) == scale.count(bins, size) }
 }
 
 pub spec fn Record.is_counted_by(self, bins: [Bin]) -> Bool {

@@ -3,9 +3,9 @@
 part proofs/scheduler
 
 import json { Json }
-import ./histogram { Bin, Histogram }
+import ./histogram { Bin, Histogram, bins_give_counts }
 import ./index { Index }
-import ./learning { BadLearning, Learning, are_sound_bins, are_sound_sizes }
+import ./learning { BadLearning, Learning, bins_suit, sizes_suit }
 import ./line { Line, Task, Waiter, is_first_highest }
 import ./record { Record }
 import ./scale { Scale, unscaled }
@@ -117,9 +117,9 @@ fn Scheduler.from_learning(
   memory: Memory?,
   scale: Scale,
 ) -> Scheduler<Kind> fails BadLearning {
-  claim succeeds == learned.suits(memory)
+  claim succeeds == learned.suits(memory, scale)
   claim if succeeds {
-    result.is_new(waiting_limit, memory) and result.starts_from(learned)
+    result.is_new(waiting_limit, memory) and result.starts_from(learned, scale)
   }
 
   claim never panics
@@ -130,9 +130,9 @@ fn Scheduler.from_learning(
       invariant scheduler.is_new(waiting_limit, memory)
       invariant every done: Kind {
         if kinds.get(done) is some(saved) and not _rest.has(done) {
-          are_sound_sizes(saved)
+          sizes_suit(saved, memory, scale)
             and scheduler.record_of(done) is some(record)
-            and record.starts_from(saved)
+            and record.starts_from(saved, scale)
         } else {
           scheduler.record_of(done) is none
         }
@@ -145,9 +145,9 @@ fn Scheduler.from_learning(
       invariant scheduler.is_new(waiting_limit, memory)
       invariant every done: Kind {
         if kinds.get(done) is some(saved) and not _rest.has(done) {
-          are_sound_bins(saved)
+          bins_suit(saved, scale)
             and scheduler.record_of(done) is some(record)
-            and record.histogram.has_bins(saved)
+            and record.starts_from_bins(saved, scale)
         } else {
           scheduler.record_of(done) is none
         }
@@ -467,18 +467,19 @@ spec fn Scheduler.is_new(self, waiting_limit: Int, memory: Memory?) -> Bool {
     and every record in @records { record.is_new(memory) }
 }
 
-// It has just the saved kinds, each with its saved tasks, or the newest that its memory allows.
-spec fn Scheduler.starts_from(self, learned: Learning<Kind>) -> Bool {
+// It has just the saved kinds, each with its saved tasks, or the newest that its memory allows, at
+// their scaled sizes.
+spec fn Scheduler.starts_from(self, learned: Learning<Kind>, scale: Scale) -> Bool {
   every kind: Kind {
     record = @record_of(kind)
     match learned {
       :in_order(kinds) => if kinds.get(kind) is some(sizes) {
-        record is some(found) and found.starts_from(sizes)
+        record is some(found) and found.starts_from(sizes, scale)
       } else {
         record is none
       }
       :counted(kinds) => if kinds.get(kind) is some(bins) {
-        record is some(found) and found.histogram.has_bins(bins)
+        record is some(found) and found.starts_from_bins(bins, scale)
       } else {
         record is none
       }
