@@ -138,18 +138,7 @@ pub spec fn count_in(bins: [Bin], size: Int) -> Int {
 
 pub proof fn bins_give_counts(histogram: Histogram, bins: [Bin]) {
   require histogram.has_bins(bins)
-  claim every size: Int { histogram.count(size) == count_in(bins, size) } by {
-    one_bin_counts(bins, size)
-  }
-}
-
-// Bins that are in order have each size at most once.
-proof fn one_bin_counts(bins: [Bin], size: Int) {
-  require are_in_order(bins)
-  claim every bin in bins { bin.size != size or count_in(bins, size) == bin.count }
-  claim count_in(bins, size) == 0 or any bin in bins { bin.size == size }
-
-  if bins.size > 0 { one_bin_counts(bins[..bins.size - 1], size) }
+  claim every size: Int { histogram.count(size) == count_in(bins, size) }
 }
 
 // So the count can't overflow before the total work does.

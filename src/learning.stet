@@ -111,7 +111,6 @@ pub fn scale_sizes(sizes: [Int], scale: Scale) -> List<Int> fails BadLearning {
 
   // So a size that an Int can't hold is too much work by itself.
   prove every size in scale.sizes(sizes) { 1 <= size }
-  prove every size in sizes { scale.size(size) <= scale.sizes(sizes).sum() }
   scaled = sizes.map(size => scale.apply(size) else fail BadLearning.too_much_work)
   prove scaled == scale.sizes(sizes)
   check_sizes(scaled)

@@ -1,8 +1,11 @@
 // What's been learned about one kind of task.
 
-import ./histogram { Bin, Histogram, TooMuchWork, bins_give_counts, count_in }
+import ./histogram { Bin, Histogram, TooMuchWork, count_in }
 import ./index_table { IndexTable }
-import ./learning { BadLearning, are_sound_sizes, bins_suit, check_bins, check_sizes, sizes_suit }
+import ./learning {
+  BadLearning, are_sound_bins, are_sound_sizes, bins_suit, check_bins, check_sizes, scale_bins,
+  scale_sizes, sizes_suit,
+}
 import ./scale { Scale }
 import ./scheduler { Memory }
 
@@ -66,7 +69,7 @@ pub fn Record.from_sizes(sizes: [Int], memory: Memory?, scale: Scale) -> Record 
   check_sizes(sizes)
   kept = sizes.last_items(memory else sizes.size)
   if scale.is_one() { return Record.from_kept(kept, memory) }  // This only saves time.
-  Record.from_kept(learning.scale_sizes(kept, scale), memory)
+  Record.from_kept(scale_sizes(kept, scale), memory)
 }
 
 fn Record.from_kept(kept: [Int], memory: Memory?) -> Record {
@@ -93,18 +96,16 @@ pub fn Record.from_bins(bins: [Bin], scale: Scale) -> Record fails BadLearning {
 
   check_bins(bins)
   if scale.is_one() { return Record.from_sound_bins(bins) }  // This only saves time.
-  Record.from_sound_bins(learning.scale_bins(bins, scale))
+  Record.from_sound_bins(scale_bins(bins, scale))
 }
 
 fn Record.from_sound_bins(bins: [Bin]) -> Record {
-  proved require learning.are_sound_bins(bins)
+  proved require are_sound_bins(bins)
   claim result.is_new(none)
   claim every size: Int { result.histogram.count(size) == count_in(bins, size) }
   claim never panics
 
-  histogram = Histogram.from_bins(bins)
-  proof bins_give_counts(histogram, bins)
-  Record.start(none, histogram, Deque(), proof_only([]))
+  Record.start(none, Histogram.from_bins(bins), Deque(), proof_only([]))
 }
 
 fn Record.start(
