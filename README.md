@@ -4,8 +4,9 @@ A preemptive scheduler for one server, for when a task's size isn't known in adv
 histogram of each kind's finished tasks, and from that computes a *Gittins index* for each amount of
 service: the best chance of finishing for each tick of further work. The ready task with the highest
 index runs, unless some task has passed the waiting limit, and then the longest waiter does. The
-scheduler can learn from just its recent tasks, and keep what it has learned across restarts. The
-package also simulates a list of jobs, to compare its mean waits with round-robin's.
+scheduler can learn from just its recent tasks, and keep what it has learned across restarts, even
+on another clock or server. The package also simulates a list of jobs, to compare its mean waits
+with round-robin's.
 
 To use it, run `stet add DIR relief/gittins` in your project, where DIR is this folder.
 
@@ -131,13 +132,42 @@ why:
 | `malformed(reason)` | is cut short, isn't in the saved form, or has a kind that isn't of your type |
 | `size_below_one`, `count_below_one` | has such a size or count |
 | `kind_twice` | has a kind twice |
-| `too_much_work` | has a kind whose sizes add up to more than 2^61, which `save` doesn't warn of |
+| `too_much_work` | has a kind whose sizes add up to more than 2^61, as saved or once scaled. `save` doesn't warn of it |
 | `no_order` | was saved without a memory, and the new scheduler has one |
 
 So if you may want a memory later, run with `memory: max_ticks` now, which keeps the order and
 forgets nothing. Cases are saved by name, so a file is refused once you rename or drop one that it
 has. There's no checksum, so damage that leaves a valid file isn't noticed. Before you release a
 program that saves, `stet release` will ask you to run `stet accept`.
+
+## Moving to another clock or server
+Saved sizes are in the ticks of the run that saved them, and learning in the wrong ticks can do
+worse than round-robin. A `Scale` converts them: what took `saved_ticks` then takes `new_ticks` now.
+
+```stet
+import relief/gittins { Job, Scale, Scheduler }
+
+fn main() {
+  // The simulation counts milliseconds.
+  jobs: List<Job<Text>> = [Job { kind: "check", arrival: 0, size: 2 }]
+  saved = gittins.compare(jobs, waiting_limit: 500).learned.save()
+
+  // The live server counts microseconds, and so does its limit.
+  scale = Scale { new_ticks: 1000, saved_ticks: 1 }
+  live = Scheduler<Text>.from_saved(saved, waiting_limit: 500_000, scale: scale)
+  Console.print("{live.index("check", 0)}")  // 1/2000
+}
+```
+
+For a server that's three times as slow, use `Scale { new_ticks: 3, saved_ticks: 1 }`. Each saved
+size becomes size × `new_ticks` / `saved_ticks`, rounded up to a whole tick. Nothing else is scaled,
+so give the limit, and a comparison's jobs and turns, in the new ticks.
+
+**Give a scale only for the start that makes the move.** A later save is already in the new ticks,
+and doesn't record the scale, so giving it again would scale those sizes twice.
+
+Learning that's refused with no scale is refused at every scale. It's also `too_much_work` if the
+tasks that a kind would hold add up to more than 2^61 once they're scaled.
 
 ## Comparing with round-robin
 ```stet
@@ -161,9 +191,10 @@ A job's *wait* is all the time between its arrival and its end in which it isn't
 *pause* is one unbroken part of that. `results.gittins` and `results.round_robin` have them for each
 job, for each kind and overall.
 
-`compare` also takes a `memory`, and `compare_from_saved(saved, jobs, waiting_limit, turn, memory)`
-starts from saved learning, which it refuses as `from_saved` does. Both apply only to the Gittins
-side. `results.learned.save()` lets a live server start from a simulation.
+`compare` also takes a `memory`.
+`compare_from_saved(saved, jobs, waiting_limit, turn, memory, scale)` starts from saved learning,
+which it scales or refuses as `from_saved` does. These apply only to the Gittins side.
+`results.learned.save()` lets a live server start from a simulation.
 
 demo/main.stet simulates a relief agency's server. Build it with
 `stet build demo/main.stet -o tmp/demo`, and `tmp/demo` prints the indexes that it learned, after
@@ -178,10 +209,10 @@ all            50,000       36.8         85.6            501           30
 ```
 
 ## Size and speed
-No size is rounded. A kind's table has at most two rows for each different size that it was built
-from, however large the sizes are. A memory adds an Int for each task held, however large M is. Ten
-million tasks, all of different sizes, take 0.3 s to save and under 3 s to start from. These times
-are from bench/main.stet, and include learning.
+Only a scale rounds a size. A kind's table has at most two rows for each different size that it was
+built from, however large the sizes are. A memory adds an Int for each task held, however large M
+is. Ten million tasks, all of different sizes, take 0.3 s to save and under 3 s to start from, with
+a scale or without. These times are from bench/main.stet, and include learning.
 
 | Load | Time for a turn |
 |-|-:|
@@ -220,12 +251,15 @@ million jobs, at 105 million turns for each policy, takes 12 s and 800 MB.
 JSON itself is only tested.
 - What's saved is exactly the tasks held, in order if there's a memory.
 - Learning is refused exactly when it has a size or a count below 1, bins out of order, a kind with
-  more than 2^61 of work, or no order for a scheduler with a memory. Checking it and starting from
-  it never panic.
+  more than 2^61 of work, a kind that would hold more than that once it's scaled, or no order for a
+  scheduler with a memory. Checking it, scaling it and starting from it never panic.
 - The new scheduler has just the saved tasks, or the newest that its memory allows, and tables that
   are built from all of those. Nothing is waiting or running, and its clock and ids are at 0.
-- Saving and starting again with the same memory loses no task, invents none and keeps their order.
-  It's only refused if a kind has more than 2^61 of work.
+- With a scale it holds the same tasks, each at its size × `new_ticks` / `saved_ticks`, exact and
+  rounded up, and forgets them in the same order. A scale whose two numbers are equal accepts the
+  same learning as no scale, and gives the same sizes in the same order.
+- Saving and starting again with the same memory and no scale loses no task, invents none and keeps
+  their order. It's only refused if a kind has more than 2^61 of work.
 
 **Indexes and tables**
 - Comparing two indexes gives the exact answer for any integers, and never overflows. Indexes can't
@@ -246,15 +280,15 @@ The proofs about a scheduler or a comparison are checked for kinds that are Ints
 `submit`, `finish` and comparisons cover the calls that don't panic. All of them assume that Stet's
 standard library keeps its claims, and that memory doesn't run out. The definitions to read are
 `is_next`, `is_saved_as` and `starts_from` in src/scheduler.stet, `Record` in src/record.stet,
-`is_gittins_index` in src/index_table.stet and `sums_up` in src/comparison.stet. The lemmas are in
-src/proofs/.
+`Scale.size` in src/scale.stet, `is_gittins_index` in src/index_table.stet and `sums_up` in
+src/comparison.stet. The lemmas are in src/proofs/.
 
 ## What's checked at run time
 These would panic, and not give a wrong answer.
 - That arguments are in range, which the proofs take as given. A time or a limit runs from 0 to
-  `max_ticks`, so a negative time isn't a `Misuse`. A memory runs from 1 to `max_ticks`. A size, a
-  turn or an index's work is at least 1, an index's finishes aren't negative, and a table's service
-  runs from 0 to 2^63 - 2.
+  `max_ticks`, so a negative time isn't a `Misuse`. A memory, and each number of a scale, runs from
+  1 to `max_ticks`. A size, a turn or an index's work is at least 1, an index's finishes aren't
+  negative, and a table's service runs from 0 to 2^63 - 2.
 - The sums and lookups that are written in `submit` itself, such as the next id, and a histogram's
   total work in `finish`. Those two can't overflow in fewer than 2^61 tasks.
 - The sums and lookups in a simulation and its totals, and that it calls the scheduler in order.
@@ -265,8 +299,10 @@ These would panic, and not give a wrong answer.
   a time for those up to about 2^60.
 - No simulated pause outlasts the limit by more than one turn for each other job.
 - In a simulation, making a job longer changes no job that ended before it.
-- The scheduler that a comparison returns has counted every job. A comparison's memory and saved
-  learning reach the Gittins side and no other, and `compare_from_saved` refuses what it should.
+- The scheduler that a comparison returns has counted every job. A comparison's memory, saved
+  learning and scale reach the Gittins side and no other, and `compare_from_saved` refuses what it
+  should.
+- That `from_saved` passes its scale on, along with the learning that it has read.
 - That saved JSON reads back as it was written, for numbers, cases and any text, and that it's
   refused if it's cut short, is malformed or has a kind twice.
 - `mean`, the text and numbers of `report`, which `Misuse` or `BadLearning` a refusal gives, and
@@ -274,6 +310,7 @@ These would panic, and not give a wrong answer.
   hand.
 
 Tests also compare tables with the definition, and every decision with a plain scheduler's, for up
-to 300 kinds, queues of 300 and clocks near 2^60. They do so with memories and over restarts too.
+to 300 kinds, queues of 300 and clocks near 2^60. They do so with memories, restarts and scales too.
 test/backlog.stet drains 200,000 tasks, test/long_queue.sh times 100,000 jobs under a memory, and
-test/readme.sh runs this page's example of saving in a new project.
+test/readme.sh runs this page's examples of saving and of a scale in a new project. A scale that's
+out of range, and one on ten million tasks, were only tried by hand.

@@ -24,3 +24,7 @@ stet build src/main.stet --dev -o tmp/saving
 for known in 0 1 2; do
   test "$(tmp/saving)" = "checks known: $known"
 done
+
+block Moving stet > src/main.stet
+stet build src/main.stet --dev -o tmp/moving
+test "$(tmp/moving)" = "1/2000"
