@@ -230,29 +230,33 @@ million jobs, at 105 million turns for each policy, takes 12 s and 800 MB.
 ## What's proved
 **The scheduler**
 - `dispatch` starts the ready task with the highest index, or the longest waiter if any task has
-  passed the limit. Ties go to the task that became ready first. The index is the one in the kind's
-  current table, at the service that the task has had. So a decision depends on nothing else, and no
-  call can tell the scheduler an unfinished task's size.
+  passed the limit. Ties go to the task that began to wait first, and a task begins to wait again
+  after each turn. The index comes from the kind's table as it was last built, at the service that
+  the task has had. So no decision depends on how much work a task has left.
 - `dispatch` returns none only if nothing is ready, and a task that has passed the limit is never
   overtaken by one that began to wait after it.
 - No task is lost or repeated. `submit` and `preempt` put their task at the back of the line, and
   `dispatch` takes out just the one that runs. A task keeps its id and kind, and its service is the
   length of its turns.
 - `finish` counts the task once, under its own kind, at its service or one tick, whichever is more.
-  It rebuilds that kind's table from the whole histogram if the tasks since its last build number a
-  sixteenth of those it was built from. Nothing else changes a histogram or a table.
+  A table that was built from N tasks is rebuilt from the whole histogram once N / 16 more of its
+  kind have finished. Nothing else changes a histogram or a table.
 - With a memory of M, a kind's histogram is always exactly its last M tasks, or all of them if there
   are fewer, counting those that it started with. With no memory, no task leaves it.
-- A call is refused exactly when it's out of order or the clock went back, and then nothing changes.
-- Those four calls always end. `dispatch`, `preempt`, `index` and `histogram` never panic, and nor
-  does `finish` until more than 2^61 tasks have been submitted, whatever learning it started from.
+- `submit`, `dispatch`, `preempt` and `finish` always end. Each is refused exactly when it's out of
+  order or the clock went back, and then nothing changes.
+- `dispatch`, `preempt`, `index` and `histogram` never panic. Nor does `finish` until more than 2^61
+  tasks have been submitted, whatever learning the scheduler started from.
 
-**Saving.** These are about the learning before it's written as JSON and after it's read back. The
-JSON itself is only tested.
+**Saving and scaling.** These are proved of the steps inside `save` and `from_saved`. Writing and
+reading the JSON is only tested, and so is that those two calls pass the learning and the scale on
+unchanged.
 - What's saved is exactly the tasks held, in order if there's a memory.
-- Learning is refused exactly when it has a size or a count below 1, bins out of order, a kind with
-  more than 2^61 of work, a kind that would hold more than that once it's scaled, or no order for a
-  scheduler with a memory. Checking it, scaling it and starting from it never panic.
+- Once it's been read, learning is refused exactly when:
+  - a size or a count is below 1, or the bins aren't in rising order of size;
+  - a kind's sizes add up to more than 2^61, either all of them as saved or those kept once scaled;
+  - or it was saved without a memory, and the new scheduler has one.
+- Checking it, scaling it and starting from it never panic.
 - The new scheduler has just the saved tasks, or the newest that its memory allows, and tables that
   are built from all of those. Nothing is waiting or running, and its clock and ids are at 0.
 - With a scale it holds the same tasks, each at its size × `new_ticks` / `saved_ticks`, exact and
@@ -278,7 +282,7 @@ JSON itself is only tested.
 
 The proofs about a scheduler or a comparison are checked for kinds that are Ints. Those about
 `submit`, `finish` and comparisons cover the calls that don't panic. All of them assume that Stet's
-standard library keeps its claims, and that memory doesn't run out. The definitions to read are
+standard library keeps its claims, and that RAM doesn't run out. The definitions to read are
 `is_next`, `is_saved_as` and `starts_from` in src/scheduler.stet, `Record` in src/record.stet,
 `Scale.size` in src/scale.stet, `is_gittins_index` in src/index_table.stet and `sums_up` in
 src/comparison.stet. The lemmas are in src/proofs/.
@@ -302,7 +306,6 @@ These would panic, and not give a wrong answer.
 - The scheduler that a comparison returns has counted every job. A comparison's memory, saved
   learning and scale reach the Gittins side and no other, and `compare_from_saved` refuses what it
   should.
-- That `from_saved` passes its scale on, along with the learning that it has read.
 - That saved JSON reads back as it was written, for numbers, cases and any text, and that it's
   refused if it's cut short, is malformed or has a kind twice.
 - `mean`, the text and numbers of `report`, which `Misuse` or `BadLearning` a refusal gives, and
