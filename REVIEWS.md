@@ -50,3 +50,65 @@ All of it was from a new project that imports the package.
 - Saves that were cut at every byte, doubled, nested 200,000 deep, or used as a kind's name.
 - Ten million sizes start at a scale in 2 s, and a million kinds save and restart in 1 s.
 - The README's four examples build and run, and the demo prints the README's table.
+
+## 2027-01-07, second review, at 2f91810
+I looked where the review above didn't, and found one narrow bug, in saving. The code hasn't changed
+since that review, so its bug and gaps are still open.
+
+### Bug: if a kind's JSON leaves out a field, a restart misfiles its learning or refuses all of it
+**Input.** The kind is a record that keeps one field out of its JSON, as a program might for its own
+API. The package accepts the type with no warning.
+
+```stet
+data Request { name: Text, depot: Int = 0 }
+
+Request is Json { skip depot }
+```
+
+With a limit of 500 and a memory of 1,000, finish a "check" of 2 ticks for depot 1. Save, and start
+from that with the same memory. Then do the same with a check for each of depots 1 and 2.
+
+**The right answer** is that each depot still has its one task, or else that the program is told
+that such a kind can't be saved. Rule 9 of NOTES.md says that a restart "loses no task held, invents
+none". README.md says that a kind is any value that can be a Map's key, and that such a restart is
+"only refused if a kind has more than 2^61 of work".
+
+**What it did.**
+- With one depot, the start succeeded, but depot 1 had no tasks, and its index at service 0 went
+  from 1/2 to 1/1. Depot 0, which had never finished a task, had one.
+- With two, `save` gave no warning and returned the text below. `from_saved` refused it as
+  `kind_twice`, so all of the learning was lost.
+
+```text
+{"in_order":[{"kind":{"name":"check"},"tasks":[2]},{"kind":{"name":"check"},"tasks":[2]}]}
+```
+
+### A known gap, for the owner to decide
+**In the README's example of saving, `stet accept` doesn't protect the kinds' type.** README.md
+warns about renaming a case, but it then mentions `stet accept`, so a user may expect a release to
+catch that. After accepting and releasing the example, each of these changes passed `stet release`:
+- I renamed `stock_check`. The new program couldn't start from the old file, as documented.
+- I turned a case `transfer(source: Int, target: Int)` into `transfer(target: Int, source: Int)`.
+  The old file was accepted, and three transfers from 1 to 2 were counted as from 2 to 1. README.md
+  says only that cases are saved by name, but their values are saved by position.
+
+With `Request is Json { is_saved = true }` in the user's program, a release refused both kinds of
+change. README.md doesn't mention that.
+
+### What I tried, and found right
+All but the benchmark ran in a new project that imports the package.
+- 2,165 comparisons of 300 to 5,000 shuffled jobs, against a model of my own in exact fractions.
+  They had bursts of 200 tied arrivals, up to 200 kinds, memories, scaled starts and clocks past
+  2^61. Every delay and save agreed, as did sampled indexes of tables with up to 3,000 sizes.
+- Five mixes of sizes, with from 10 to a million ticks in a millisecond. The Gittins side always
+  beat round-robin, and a finer clock raised its mean wait by about 5% at most.
+- Restarts with kinds that are bytes, Chars, Bools, Moments, Decimals, tables, renamed or tagged
+  cases, and records with optional fields. Recursive kinds and `Int??` can't be saved, and the build
+  says so.
+- 38 files written by hand, with repeated or missing fields, fractions, huge numbers, a byte-order
+  mark and so on. Each was read rightly or refused.
+- 110 million tasks under `memory: max_ticks`. Their 1.1 GB save starts a memory of 1,000 in 1 s.
+- Times for 29 memories from 1 to a million, and for sizes and kinds that are all multiples of one
+  number. None was slow. The benchmark's times were at most about 1.6 times the README's.
+- Fifty tasks sharing one scheduler, reports whose kinds have control or wide characters, and use
+  from `stet test`, `stet run` and `stet release`.
