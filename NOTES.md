@@ -1,10 +1,7 @@
 # Notes
 
 ## Open questions about the spec
-- What should happen when a scale makes a kind's sizes too large? The ticket gives no limit, but
-  rule 10 needs one. For now the start is refused with `too_much_work` if the tasks that a kind
-  would hold add up to more than 2^61 once they're scaled. Those that the memory drops don't count
-  toward that, since they can't overflow anything.
+None.
 
 ## Rules that must always hold
 1. The ready task with the highest index runs, unless some task has passed the waiting limit. Then
@@ -59,6 +56,8 @@
 - A scale applies once, to the saved sizes of every kind. The waiting limit, the memory, a
   comparison's jobs and turns, and tasks that finish later aren't scaled. A later save holds the
   sizes as they then are, with nothing of the scale.
+- A start is refused as too much work if the tasks that a kind would hold add up to more than 2^61
+  once they're scaled. Those that the memory drops don't count toward that.
 - Learning that's refused with no scale is refused at every scale, even one that would bring its
   sizes under 2^61. If several kinds have bad sizes or too much work, the reason is the first one's.
 - In a comparison, a memory, saved learning and its scale apply only to the Gittins side.

@@ -109,9 +109,10 @@ test "a kind's scaled sizes can add up to 2^61 and no more, and a whole clock st
 }
 
 test "a task that the memory drops can't make a scale too large" {
-  saved = saved_after([1 << 60, 1], 2)
-  expect held(start(saved, 1, scale_of(1000, 1)), "a") == [1000]
-  expect start(saved, 2, scale_of(1000, 1)) fails :too_much_work
+  saved = saved_after([1 << 60, 1], each(2, 3))
+  ticks = each(4, 1000)
+  expect held(start(saved, 1, scale_of(ticks, 1)), "a") == [ticks]
+  expect start(saved, 2, scale_of(ticks, 1)) fails :too_much_work
 }
 
 test "a huge count is scaled at once" {
