@@ -16,6 +16,7 @@ import ./src/simulation
 pub type Scheduler<Kind: Key + Copy + Owned> = scheduler.Scheduler<Kind>
 pub type Misuse = scheduler.Misuse
 pub type BadLearning = learning.BadLearning
+pub type CannotSave = learning.CannotSave
 pub type Ticks = scheduler.Ticks
 pub type Memory = scheduler.Memory
 pub type Scale = scale.Scale

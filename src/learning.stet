@@ -45,6 +45,17 @@ BadLearning is Shown {
   }
 }
 
+// Why saving was refused. `kind_not_read_back` has the kind's JSON.
+pub type CannotSave = kind_not_read_back(Text)
+
+CannotSave is Shown {
+  fn text(self) -> Text {
+    match self {
+      :kind_not_read_back(written) => "a kind's JSON doesn't read back as the same kind: {written}"
+    }
+  }
+}
+
 pub fn encode<Kind: Json + Key + Copy + Owned>(learned: Learning<Kind>) -> Text {
   json.encode(match learned {
     :in_order(kinds) => File.in_order(entries_of(kinds))

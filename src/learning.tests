@@ -174,6 +174,31 @@ test "another run starts from a file, for kinds that are numbers, cases or text"
 
 test "any text can be a saved kind" (kind: Text) { expect_restart_from_file(kind) }
 
+// Its depot always reads back as 0.
+data Errand { name: Text = "check", depot: Int = 0 }
+
+Errand is Json { skip depot }
+
+test "saving is refused if a kind's JSON leaves out what tells it from another" {
+  depots: List<Int> = each([1], [1, 2], [0, 1])
+  var scheduler = Scheduler<Errand>.new(max_ticks, memory: each(1000, none)), now = 0
+  for depot in depots { finishes(edit scheduler, edit now, Errand { depot }, [2]) }
+  expect scheduler.save() fails :kind_not_read_back(`{"name":"check"}`)
+  expect held(scheduler, Errand { depot: 1 }) == [2]
+  expect scheduler.index(Errand { depot: 1 }, 0).ties(Index(1, 2))
+  expect scheduler.submit(Errand { depot: 1 }, now) == depots.size
+}
+
+test "a kind with no finished task can't make saving be refused" {
+  memory: Memory? = each(1000, none)
+  var scheduler = Scheduler<Errand>.new(max_ticks, memory), now = 0
+  finishes(edit scheduler, edit now, Errand { depot: 0 }, [2])
+  id = scheduler.submit(Errand { depot: 1 }, now)
+  expect scheduler.dispatch(now) == id
+  restarted = Scheduler<Errand>.from_saved(scheduler.save(), max_ticks, memory)
+  expect held(restarted, Errand { depot: 0 }) == [2] and held(restarted, Errand { depot: 1 }) == []
+}
+
 type SmallMemory = Int where 1 <= it <= 40
 type Memories = List<SmallMemory> where it.size <= 6
 

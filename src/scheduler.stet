@@ -5,7 +5,7 @@ part proofs/scheduler
 import json { Json }
 import ./histogram { Bin, Histogram, bins_give_counts }
 import ./index { Index }
-import ./learning { BadLearning, Learning, bins_suit, sizes_suit }
+import ./learning { BadLearning, CannotSave, Learning, bins_suit, sizes_suit }
 import ./line { Line, Task, Waiter, is_first_highest }
 import ./record { Record }
 import ./scale { Scale, unscaled }
@@ -398,7 +398,9 @@ pub fn Scheduler.ready_count(self) -> Size {
 }
 
 // Returns what's been learned, as JSON for a file. It has nothing of unfinished tasks.
-pub fn Scheduler.save<Kind: Json + Key + Copy + Owned>(self) -> Text { learning.encode(@learned()) }
+pub fn Scheduler.save<Kind: Json + Key + Copy + Owned>(self) -> Text fails CannotSave {
+  learning.encode(@learned())
+}
 
 fn Scheduler.learned(self) -> Learning<Kind> {
   claim @is_saved_as(result)
