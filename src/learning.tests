@@ -199,6 +199,55 @@ test "a kind with no finished task can't make saving be refused" {
   expect held(restarted, Errand { depot: 0 }) == [2] and held(restarted, Errand { depot: 1 }) == []
 }
 
+// Each way that a kind can come back from its JSON. `left` and `right` change places, so a file
+// that has both reads back with the right kinds and the wrong tasks.
+type Quirk = faithful | also_faithful | merged | left | right | unreadable
+
+Quirk is StandIn {
+  fn stand_in(self) -> Text { @name }
+
+  fn from_stand_in(take name: Text) -> Quirk? {
+    match try Quirk.from_name(name) {
+      :faithful | :merged => :faithful
+      :also_faithful => :also_faithful
+      :left => :right
+      :right => :left
+      :unreadable => none
+    }
+  }
+}
+
+Quirk is Json
+
+test "a save starts again with the same tasks under the same kinds, or is rightly refused" (
+  seed: u32,
+) {
+  memory: Memory? = each(none, 1, 2)
+  var rng = random.new(seed), scheduler = Scheduler<Quirk>.new(max_ticks, memory), now = 0
+  var kept = Map<Quirk, List<Int>>()
+  for kind in Quirk.all {
+    if rng.below(if kind is :faithful | :also_faithful { 1 } else { 4 }) > 0 { continue }
+    sizes = List.filled_by(1 + rng.below(3), _ => 1 + rng.below(9))
+    finishes(edit scheduler, edit now, kind, sizes)
+    kept[kind] = sizes.last_items(memory else sizes.size).sorted()
+  }
+
+  for kind in Quirk.all { _ = scheduler.submit(kind, now) }
+  _ = scheduler.dispatch(now)
+
+  saved = scheduler.save() catch :kind_not_read_back(written) {
+    expect kept.any((kind, _) => {
+      written == "\"{kind.name}\"" and kind is not :faithful | :also_faithful
+    })
+
+    return
+  }
+
+  restarted = Scheduler<Quirk>.from_saved(saved, max_ticks, memory)
+  for kind in Quirk.all { expect held(restarted, kind) == (kept.get(kind) else []) }
+  expect restarted.save() == saved
+}
+
 type SmallMemory = Int where 1 <= it <= 40
 type Memories = List<SmallMemory> where it.size <= 6
 
