@@ -42,6 +42,7 @@ None.
 - Space goes with the tasks held, and not with the memory or with all that ever finished.
 - Saving is allowed at any moment, and changes nothing. It holds nothing of unfinished tasks, so it
   leaves out a kind of which none has finished.
+- Saving is refused if a kind that it would write doesn't read back as that same kind.
 - A scheduler that starts from saved learning has its own limit and memory, and no tasks. Its clock
   and ids start at 0, and every table is built afresh. It keeps each kind's newest tasks, as many as
   its memory allows.

@@ -48,7 +48,7 @@ fn main() {
 | `finish(now)` | Ends the turn, and learns the task's size from the length of all its turns. |
 | `index(kind, service)` | Returns the index in use, as `finishes() / work()`. Compare two with `beats` and `ties`. |
 | `histogram(kind)`, `ready_count()` | Return the sizes held, and how many tasks are waiting. |
-| `save()` | Returns what's been learned, as JSON. It can be called during a turn. |
+| `save()` | Returns what's been learned, as JSON, or fails with a `CannotSave`. It can be called during a turn. |
 
 The first four fail with a `Misuse` if they're out of order, or if the clock goes back. Times run
 from 0 to `max_ticks`, which is 2^62 - 1. The waiting limit is on the time since a task arrived or
@@ -122,6 +122,13 @@ Run `stet needs --fix`, or add this line under `limits src/main.stet` in your pa
 ```text
   may edit learned.json
 ```
+
+`save` fails with a `CannotSave` that says why, and changes nothing. The example then ends before it
+writes, so the last good file stays. A server should catch the failure, and carry on.
+
+| `CannotSave` | Some kind that has finished a task |
+|-|-|
+| `kind_not_read_back(json)` | doesn't read back from its JSON as that same kind, as when a field that's skipped isn't at its default |
 
 The new scheduler has its own limit and memory and no tasks, and its clock and ids start at 0. A
 smaller memory keeps each kind's newest tasks. `from_saved` fails with a `BadLearning` that says

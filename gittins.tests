@@ -349,3 +349,8 @@ test "each refusal of saved learning says why" {
   _ = Scheduler<Int>.from_saved(`{"in_order":[{"kind":1}]}`, 0) catch e { message = "{e}" }
   expect message == `the saved learning is cut short or malformed: "in_order[0].tasks": is needed`
 }
+
+test "a refusal to save says why" {
+  expect "{CannotSave.kind_not_read_back(`{"name":"check"}`)}"
+    == `a kind's JSON doesn't read back as the same kind: {"name":"check"}`
+}

@@ -56,7 +56,7 @@ CannotSave is Shown {
   }
 }
 
-pub fn encode<Kind: Json + Key + Copy + Owned>(learned: Learning<Kind>) -> Text {
+pub fn encode<Kind: Json + Key + Copy + Owned>(learned: Learning<Kind>) -> Text fails CannotSave {
   json.encode(match learned {
     :in_order(kinds) => File.in_order(entries_of(kinds))
     :counted(kinds) => File.counted(entries_of(kinds))
@@ -70,10 +70,18 @@ pub fn decode<Kind: Json + Key + Copy + Owned>(saved: [u8]) -> Learning<Kind> fa
   }
 }
 
-fn entries_of<Kind: Json + Key, Item: Copy + Owned>(
+fn entries_of<Kind: Json + Key + Owned, Item: Copy + Owned>(
   kinds: Map<Kind, List<Item>>,
 ) -> List<Entry<Item>> {
-  kinds.map((kind, tasks) => Entry { kind: json.encode_raw(kind), tasks })
+  kinds.map((kind, tasks) => Entry { kind: encode_kind(kind), tasks })
+}
+
+// A kind's JSON is up to the caller, and may lose something. So it's read back as a start would.
+fn encode_kind<Kind: Json + Key + Owned>(kind: Kind) -> RawJson fails CannotSave {
+  written = json.encode_raw(kind)
+  is_same = (decode_part<Kind>(written.text()) == kind) catch _ { false }
+  if not is_same { fail :kind_not_read_back(written.text()) }
+  written
 }
 
 fn by_kind<Kind: Json + Key + Owned, Item: Owned>(
