@@ -353,4 +353,6 @@ test "each refusal of saved learning says why" {
 test "a refusal to save says why" {
   expect "{CannotSave.kind_not_read_back(`{"name":"check"}`)}"
     == `a kind's JSON doesn't read back as the same kind: {"name":"check"}`
+  expect "{CannotSave.too_much_held}"
+    == "a kind's tasks add up to more than 2^61 ticks, which is too much to save"
 }

@@ -46,12 +46,13 @@ BadLearning is Shown {
 }
 
 // Why saving was refused. `kind_not_read_back` has the kind's JSON.
-pub type CannotSave = kind_not_read_back(Text)
+pub type CannotSave = kind_not_read_back(Text) | too_much_held
 
 CannotSave is Shown {
   fn text(self) -> Text {
     match self {
       :kind_not_read_back(written) => "a kind's JSON doesn't read back as the same kind: {written}"
+      :too_much_held => "a kind's tasks add up to more than 2^61 ticks, which is too much to save"
     }
   }
 }

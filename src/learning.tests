@@ -71,6 +71,30 @@ test "a kind's saved sizes can add up to 2^61 and no more, and a whole clock sti
   expect scheduler.index("a", max_ticks - 1).ties(Index(1, 1))
 }
 
+test "saving is refused for as long as a kind holds more than 2^61" {
+  memory: Memory? = each(1, none)
+  var scheduler = Scheduler<Text>.new(max_ticks, memory), now = 0
+  finishes(edit scheduler, edit now, "a", [(1 << 61) + 1])
+  expect scheduler.save() fails :too_much_held
+  expect held(scheduler, "a") == [(1 << 61) + 1]
+
+  finishes(edit scheduler, edit now, "a", [5])
+  if memory is none {
+    expect scheduler.save() fails :too_much_held
+  } else {
+    expect held(start(scheduler.save(), memory), "a") == [5]
+  }
+}
+
+test "two kinds can be saved with more than 2^61 between them" {
+  memory: Memory? = each(1, none)
+  size = (1 << 60) + 1
+  var scheduler = Scheduler<Text>.new(max_ticks, memory), now = 0
+  for kind in ["a", "b"] { finishes(edit scheduler, edit now, kind, [size]) }
+  restarted = start(scheduler.save(), memory)
+  expect held(restarted, "a") == [size] and held(restarted, "b") == [size]
+}
+
 test "a huge count starts at once, and the scheduler goes on learning" {
   count = 1 << 61
   saved = `{"counted":[{"kind":"a","tasks":[{"size":1,"count":` + "{count}" + `}]}]}`
