@@ -251,7 +251,16 @@ test "a save starts again with the same tasks under the same kinds, or is rightl
   var kept = Map<Quirk, List<Int>>()
   for kind in Quirk.all {
     if rng.below(if kind is :faithful | :also_faithful { 1 } else { 4 }) > 0 { continue }
-    sizes = List.filled_by(1 + rng.below(3), _ => 1 + rng.below(9))
+
+    // Two huge sizes add up to 2^61, give or take a tick or two. The clock has room for three.
+    sizes = List.filled_by(1 + rng.below(3), _ => {
+      if now < 1 << 59 and rng.below(2) == 0 {
+        (1 << 60) - 1 + rng.below(3)
+      } else {
+        1 + rng.below(9)
+      }
+    })
+
     finishes(edit scheduler, edit now, kind, sizes)
     kept[kind] = sizes.last_items(memory else sizes.size).sorted()
   }
@@ -259,9 +268,11 @@ test "a save starts again with the same tasks under the same kinds, or is rightl
   for kind in Quirk.all { _ = scheduler.submit(kind, now) }
   _ = scheduler.dispatch(now)
 
-  saved = scheduler.save() catch :kind_not_read_back(written) {
-    expect kept.any((kind, _) => {
-      written == "\"{kind.name}\"" and kind is not :faithful | :also_faithful
+  saved = scheduler.save() catch reason {
+    expect kept.any((kind, sizes) => match reason {
+      :kind_not_read_back(written) =>
+        written == "\"{kind.name}\"" and kind is not :faithful | :also_faithful
+      :too_much_held => sizes.sum() > 1 << 61
     })
 
     return

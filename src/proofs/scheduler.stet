@@ -43,9 +43,12 @@ proof fn work_fits<Kind: Key + Copy + Owned>(scheduler: Scheduler<Kind>) {
 pub fn restart<Kind: Key + Copy + Owned>(
   before: Scheduler<Kind>,
   waiting_limit: Ticks,
-) -> Scheduler<Kind> fails BadLearning {
-  // What a scheduler saves is only ever refused for a kind with more than 2^61 of work.
-  claim if every record in before.records { record.histogram.total_work <= 1 << 61 } { succeeds }
+) -> Scheduler<Kind> fails CannotSave | BadLearning {
+  // Whatever is saved can be started from.
+  claim never fails BadLearning(_)
+
+  // Only a kind that holds more than 2^61 of work stops it from being saved.
+  claim succeeds == every record in before.records { record.histogram.total_work <= 1 << 61 }
 
   // No task is lost or invented, and they'll be forgotten in the same order.
   claim if succeeds {
