@@ -21,6 +21,9 @@ None.
 11. A scheduler that starts with a scale holds the same tasks as it would without one, each at its
     scaled size, and forgets them in the same order.
 12. A scale whose two numbers are equal changes nothing.
+13. Whatever saving returns, the same program can start from it with the same memory and no scale,
+    and then holds the same tasks under the same kinds.
+14. Saving is refused only for the two reasons below, and never changes the scheduler.
 
 ## Other rules
 - The waiting limit measures the time since a task arrived or last ran, and a task that has passed
@@ -40,9 +43,10 @@ None.
 - A memory runs from 1 to `max_ticks`, and each kind has that many places of its own. Every task
   that's held counts the same, however old. With no memory, nothing is forgotten.
 - Space goes with the tasks held, and not with the memory or with all that ever finished.
-- Saving is allowed at any moment, and changes nothing. It holds nothing of unfinished tasks, so it
-  leaves out a kind of which none has finished.
-- Saving is refused if a kind that it would write doesn't read back as that same kind.
+- Saving is allowed during a turn. It holds nothing of unfinished tasks, so it leaves out a kind of
+  which none has finished.
+- Saving is refused if a kind that it would write doesn't read back as that same kind, or if the
+  tasks that any one kind holds add up to more than 2^61. If both apply, it gives the second reason.
 - A scheduler that starts from saved learning has its own limit and memory, and no tasks. Its clock
   and ids start at 0, and every table is built afresh. It keeps each kind's newest tasks, as many as
   its memory allows.

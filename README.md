@@ -129,6 +129,7 @@ writes, so the last good file stays. A server should catch the failure, and carr
 | `CannotSave` | Some kind that has finished a task |
 |-|-|
 | `kind_not_read_back(json)` | doesn't read back from its JSON as that same kind, as when a field that's skipped isn't at its default |
+| `too_much_held` | holds tasks that add up to more than 2^61. Saving works again once a memory has forgotten enough of them |
 
 The new scheduler has its own limit and memory and no tasks, and its clock and ids start at 0. A
 smaller memory keeps each kind's newest tasks. `from_saved` fails with a `BadLearning` that says
@@ -139,7 +140,7 @@ why:
 | `malformed(reason)` | is cut short, isn't in the saved form, or has a kind that isn't of your type |
 | `size_below_one`, `count_below_one` | has such a size or count |
 | `kind_twice` | has a kind twice |
-| `too_much_work` | has a kind whose sizes add up to more than 2^61, as saved or once scaled. `save` doesn't warn of it |
+| `too_much_work` | has a kind whose sizes add up to more than 2^61, as saved or once scaled |
 | `no_order` | was saved without a memory, and the new scheduler has one |
 
 So if you may want a memory later, run with `memory: max_ticks` now, which keeps the order and
@@ -269,8 +270,9 @@ unchanged.
 - With a scale it holds the same tasks, each at its size × `new_ticks` / `saved_ticks`, exact and
   rounded up, and forgets them in the same order. A scale whose two numbers are equal accepts the
   same learning as no scale, and gives the same sizes in the same order.
-- Saving and starting again with the same memory and no scale loses no task, invents none and keeps
-  their order. It's only refused if a kind has more than 2^61 of work.
+- Before any JSON is written, saving is refused exactly when a kind holds more than 2^61 of work.
+- Whatever is saved can be started from with the same memory and no scale. That loses no task,
+  invents none and keeps their order.
 
 **Indexes and tables**
 - Comparing two indexes gives the exact answer for any integers, and never overflows. Indexes can't

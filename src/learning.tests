@@ -63,9 +63,10 @@ test "learning that was saved before anything finished starts a scheduler that k
 
 test "a kind's saved sizes can add up to 2^61 and no more, and a whole clock still fits after" {
   memory: Memory? = each(none, 1, 3)
-  expect start(saved_after([(1 << 61) + 1], memory), memory) fails :too_much_work
+  saved = saved_after([1 << 61], memory)
+  expect start(saved.replace("{1 << 61}", "{(1 << 61) + 1}"), memory) fails :too_much_work
 
-  var scheduler = start(saved_after([1 << 61], memory), memory), now = 0
+  var scheduler = start(saved, memory), now = 0
   finishes(edit scheduler, edit now, "a", [max_ticks])
   expect held(scheduler, "a") == [1 << 61, max_ticks].last_items(memory else 2)
   expect scheduler.index("a", max_ticks - 1).ties(Index(1, 1))

@@ -84,7 +84,7 @@ test "learning that's refused with no scale is refused with one, for the same re
     (saved.replace("10", "1"), none),
     (saved.replace(`"count":2`, `"count":0`), none),
     (saved.replace("7", "{(1 << 61) + 1}"), none),
-    (saved_after([1 << 61, 1], 2), 1),
+    (saved_after([7, 1], 2).replace("7", "{1 << 61}"), 1),
   ]
 
   scale = each(scale_of(1000, 1), scale_of(1, 1000))

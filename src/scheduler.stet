@@ -5,7 +5,7 @@ part proofs/scheduler
 import json { Json }
 import ./histogram { Bin, Histogram, bins_give_counts }
 import ./index { Index }
-import ./learning { BadLearning, CannotSave, Learning, bins_suit, sizes_suit }
+import ./learning { BadLearning, CannotSave, Learning, bins_suit, max_saved_work, sizes_suit }
 import ./line { Line, Task, Waiter, is_first_highest }
 import ./record { Record }
 import ./scale { Scale, unscaled }
@@ -397,13 +397,15 @@ pub fn Scheduler.ready_count(self) -> Size {
   @line.size
 }
 
-// Returns what's been learned, as JSON for a file. It has nothing of unfinished tasks.
+// Returns what's been learned, as JSON for a file. It has nothing of unfinished tasks. It fails if
+// `from_saved` couldn't get the same tasks back from that, under the same kinds.
 pub fn Scheduler.save<Kind: Json + Key + Copy + Owned>(self) -> Text fails CannotSave {
   learning.encode(@learned())
 }
 
-fn Scheduler.learned(self) -> Learning<Kind> {
-  claim @is_saved_as(result)
+fn Scheduler.learned(self) -> Learning<Kind> fails CannotSave {
+  claim succeeds == every kind: Kind { @work_held(kind) <= 1 << 61 }
+  claim if succeeds { @is_saved_as(result) }
   claim never panics
 
   var sizes = Map<Kind, List<Int>>(), bins = Map<Kind, List<Bin>>()
@@ -422,8 +424,12 @@ fn Scheduler.learned(self) -> Learning<Kind> {
       }
     }
 
-    // A kind is left out until one of its tasks has finished.
+    invariant every done: Kind { _rest.has(done) or @work_held(done) <= 1 << 61 }
+
     record = @records[number]
+    if record.histogram.total_work > max_saved_work { fail :too_much_held }
+
+    // A kind is left out until one of its tasks has finished.
     if record.histogram.task_count == 0 { continue }
     if @memory is none {
       bins[kind] = record.histogram.bins()
@@ -456,6 +462,10 @@ spec fn size_at_end(turn: Turn, now: Int) -> Int { max(turn.task.service + now -
 
 spec fn Scheduler.record_of(self, kind: Kind) -> Record? {
   @records.get(try @kind_numbers.get(kind))
+}
+
+spec fn Scheduler.work_held(self, kind: Kind) -> Int {
+  if @record_of(kind) is some(record) { record.histogram.total_work } else { 0 }
 }
 
 // It has these settings and no tasks, its clock and ids are at 0, and every table is fresh.

@@ -48,7 +48,7 @@ pub fn restart<Kind: Key + Copy + Owned>(
   claim never fails BadLearning(_)
 
   // Only a kind that holds more than 2^61 of work stops it from being saved.
-  claim succeeds == every record in before.records { record.histogram.total_work <= 1 << 61 }
+  claim succeeds == every kind: Kind { before.work_held(kind) <= 1 << 61 }
 
   // No task is lost or invented, and they'll be forgotten in the same order.
   claim if succeeds {
