@@ -350,6 +350,17 @@ test "each refusal of saved learning says why" {
   expect message == `the saved learning is cut short or malformed: "in_order[0].tasks": is needed`
 }
 
+test "a start that a scale makes too much work is told of the scale" {
+  jobs: List<Job<Text>> = [Job { kind: "check", arrival: 0, size: 2_000_000_000_000_000_000 }]
+  saved = compare(jobs, 100, turn: max_ticks).learned.save()
+  expect Scheduler<Text>.from_saved(saved, 100) succeeds
+
+  scale = Scale { new_ticks: 1000, saved_ticks: 1 }
+  expect Scheduler<Text>.from_saved(saved, 100, scale: scale) fails :too_much_work
+  expect compare_from_saved(saved, five_jobs(), 100, scale: scale) fails BadLearning.too_much_work
+  expect "{BadLearning.too_much_work}".contains("scale")
+}
+
 test "a refusal to save says why" {
   expect "{CannotSave.kind_not_read_back(`{"name":"check"}`)}"
     == `a kind's JSON doesn't read back as the same kind: {"name":"check"}`
