@@ -138,6 +138,10 @@ test "at any scale, the tasks are held exactly and safely, or are too much work"
     expected = kept.map(size => plain_scaled(size, scale.new_ticks, scale.saved_ticks))
     if expected.sum() > 1 << 61 {
       expect start(saved, memory, scale) fails :too_much_work
+
+      // Only the scale is at fault, so the message has to point to it.
+      expect refusal(saved, memory) is none
+      expect refusal(saved, memory, scale) is some(reason) and "{reason}".contains("scale")
       continue
     }
 
