@@ -341,7 +341,8 @@ test "each refusal of saved learning says why" {
   expect "{BadLearning.count_below_one}" == "the saved learning has a count below 1"
   expect "{BadLearning.kind_twice}" == "the saved learning has a kind twice"
   expect "{BadLearning.too_much_work}"
-    == "the saved learning has a kind whose sizes add up to more than 2^61"
+    == "a kind's sizes add up to more than 2^61, either as saved or once scaled"
+      + " (if you gave a scale, check it, since it applies again at each start that gives it)"
   expect "{BadLearning.no_order}"
     == "the learning was saved without a memory, so it has no order to forget tasks in"
 

@@ -39,7 +39,8 @@ BadLearning is Shown {
       :size_below_one => "the saved learning has a size below 1"
       :count_below_one => "the saved learning has a count below 1"
       :kind_twice => "the saved learning has a kind twice"
-      :too_much_work => "the saved learning has a kind whose sizes add up to more than 2^61"
+      :too_much_work => "a kind's sizes add up to more than 2^61, either as saved or once scaled"
+        + " (if you gave a scale, check it, since it applies again at each start that gives it)"
       :no_order => "the learning was saved without a memory, so it has no order to forget tasks in"
     }
   }
