@@ -28,3 +28,22 @@ done
 block Moving stet > src/main.stet
 stet build src/main.stet --dev -o tmp/moving
 test "$(tmp/moving)" = "1/2000"
+
+# The example of saving, with a case that has values, can be released once its types are recorded.
+block Saving stet | sed 's/^type Request = .*/& | transfer(source: Int, target: Int)/' > ../recorded
+cp ../recorded src/main.stet
+stet accept
+nice stet release  # Its proofs would otherwise slow the timed scripts that run beside this one.
+
+# The sed command $1 spoils saved learning, so the release has to stop for that reason.
+stops_release() {
+  sed "$1" ../recorded > src/main.stet
+  if stet release > ../log 2>&1; then
+    echo "the release passed after $1" >&2
+    exit 1
+  fi
+  grep 'error: old-bytes' ../log
+}
+
+stops_release 's/source: Int, target: Int/target: Int, source: Int/'
+stops_release 's/stock_check/stock_count/g'
