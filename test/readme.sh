@@ -47,3 +47,14 @@ stops_release() {
 
 stops_release 's/source: Int, target: Int/target: Int, source: Int/'
 stops_release 's/stock_check/stock_count/g'
+stops_release 's/ | supply_report//'
+stops_release 's/, target: Int//'
+stops_release 's/target: Int/&, crates: Int/'
+stops_release 's/target: Int/target: Text/'
+stops_release 's/target: Int/target: u8/'
+
+# A new case spoils nothing, wherever it goes.
+sed 's/^type Request =/& audit |/' ../recorded > src/main.stet
+stet accept
+stet build src/main.stet --dev -o tmp/saving
+test "$(tmp/saving)" = "checks known: 3"
