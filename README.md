@@ -90,7 +90,9 @@ import relief/gittins { Scheduler }
 
 type Request = stock_check | supply_report
 
-Request is Json  // A variant needs this line to be saved. A number or a Text doesn't.
+// A type of your own needs this line to be saved, though a number or a Text doesn't. `is_saved`
+// stops a release that would misread the kinds in an old file.
+Request is Json { is_saved = true }
 
 const waiting_limit = 500
 const memory = 1000
@@ -144,9 +146,14 @@ why:
 | `no_order` | was saved without a memory, and the new scheduler has one |
 
 So if you may want a memory later, run with `memory: max_ticks` now, which keeps the order and
-forgets nothing. Cases are saved by name, so a file is refused once you rename or drop one that it
-has. There's no checksum, so damage that leaves a valid file isn't noticed. Before you release a
-program that saves, `stet release` will ask you to run `stet accept`.
+forgets nothing. There's no checksum, so damage that leaves a valid file isn't noticed.
+
+**Cases are saved by name, and a case's values are saved by position.** So a file is refused once
+you rename or drop a case that it has. And if you swap the values of
+`transfer(source: Int, target: Int)`, a transfer from 1 to 2 is read as one from 2 to 1. Before you
+release, run `stet accept` to record your saved types, and commit saved/. Such a change then stops
+the release, but only if your type says `is_saved = true`. Give a case's values names, since Stet
+can't see that two unnamed ones of the same type have changed places.
 
 ## Moving to another clock or server
 Saved sizes are in the ticks of the run that saved them, and learning in the wrong ticks can do
