@@ -1,0 +1,58 @@
+// Times quick checks while a backlog of reports waits. No report runs, so the reports shouldn't
+// slow the rebuilds of the checks' table.
+
+import gittins { Memory, Scheduler, max_ticks }
+
+const report_count = 100_000
+const time_allowed = 10s
+
+data Wrong { what: Text }
+
+fn insist(is_right: Bool, what: Str) {
+  if not is_right { fail Wrong { what } }
+}
+
+// Returns what's saved after a report has taken 200 ticks and a check 2.
+fn taught() -> Text {
+  var scheduler = Scheduler<Text>.new(max_ticks, memory: 16), now = 0
+  for (kind, size) in [("report", 200), ("check", 2)] {
+    _ = scheduler.submit(kind, now)
+    _ = scheduler.dispatch(now)
+    now += size
+    scheduler.finish(now)
+  }
+
+  scheduler.save()
+}
+
+// Runs a million pairs of checks, which take each of the sizes in turn and have to be done at
+// `end`.
+fn time_pairs(memory: Memory, sizes: [Int], end: Int) {
+  var scheduler = Scheduler<Text>.from_saved(taught(), max_ticks, memory), now = 0
+  start = Clock.monotonic()
+  for _ in 0..report_count { _ = scheduler.submit("report", now) }
+  for check in 0..2_000_000 {
+    if check % 2 == 0 {
+      for _ in 0..2 { _ = scheduler.submit("check", now) }
+    }
+
+    insist(scheduler.dispatch(now) == report_count + check, "the checks should run in order")
+    now += sizes[check % sizes.size]
+    scheduler.finish(now)
+    if check % 1000 == 999 {
+      insist(Clock.monotonic() - start < time_allowed, "time ran out after {check + 1} checks")
+    }
+  }
+
+  insist(now == end, "the last check should end at {end}")
+  insist(scheduler.ready_count() == report_count, "every report should still be waiting")
+  insist(scheduler.dispatch(now) == 0, "the first report should run next")
+  Console.print("{Clock.monotonic() - start} for sizes of {sizes} and a memory of {memory}")
+}
+
+fn main() {
+  for memory in [16, 1, 100, 1000] {
+    time_pairs(memory, [2], end: 4_000_000)
+    time_pairs(memory, [1, 2, 3], end: 3_999_999)
+  }
+}
