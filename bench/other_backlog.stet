@@ -2,6 +2,7 @@
 // slow the rebuilds of the checks' table.
 
 import gittins { Memory, Scheduler, max_ticks }
+import random
 
 const report_count = 100_000
 const time_allowed = 10s
@@ -50,7 +51,43 @@ fn time_pairs(memory: Memory, sizes: [Int], end: Int) {
   Console.print("{Clock.monotonic() - start} for sizes of {sizes} and a memory of {memory}")
 }
 
+// Draws a mix of quick tasks, and times 200,000 of their turns. They come in bursts, are of up to
+// three kinds and may be preempted, and more reports may arrive among them.
+fn time_mix(seed: Int, backlog: Int) -> Duration {
+  var rng = random.new(seed), now = 0
+  memory = 1 + rng.below(40)
+  kinds = ["check", "lookup", "ping"][..1 + rng.below(3)]
+  burst = 2 + rng.below(8)
+  most_preemptions = rng.below(3) * burst
+  has_more_reports = rng.below(2) == 0 and backlog > 0
+
+  var scheduler = Scheduler<Text>.from_saved(taught(), max_ticks, memory)
+  for _ in 0..backlog { _ = scheduler.submit("report", now) }
+  start = Clock.monotonic()
+  while now < 200_000 {
+    if has_more_reports { _ = scheduler.submit("report", now) }
+    ids = List.filled_by(burst, _ => scheduler.submit(kinds[rng.below(kinds.size)], now))
+    preemptions = rng.below(most_preemptions + 1)
+    for turn in 0..preemptions + burst {
+      insist(scheduler.dispatch(now) is some(id) and ids.has(id), "no report should run")
+      now += 1
+      if turn < preemptions { scheduler.preempt(now) } else { scheduler.finish(now) }
+    }
+  }
+
+  Clock.monotonic() - start
+}
+
 fn main() {
+  // A backlog deepens the line's tree, which costs a little. The rest allows for a busy machine.
+  for seed in 0..20 {
+    alone = time_mix(seed, backlog: 0)
+    behind = time_mix(seed, backlog: report_count)
+    times = "mix {seed} took {behind} behind the reports, and {alone} with none"
+    insist(behind < 10 * alone + 500ms, times)
+    Console.print(times)
+  }
+
   for memory in [16, 1, 100, 1000] {
     time_pairs(memory, [2], end: 4_000_000)
     time_pairs(memory, [1, 2, 3], end: 3_999_999)
