@@ -24,6 +24,7 @@ None.
 13. Whatever saving returns, the same program can start from it with the same memory and no scale,
     and then holds the same tasks under the same kinds.
 14. Saving is refused only for the two reasons below, and never changes the scheduler.
+15. One kind's backlog doesn't make another kind's rebuilds slow.
 
 ## Other rules
 - The waiting limit measures the time since a task arrived or last ran, and a task that has passed

@@ -237,10 +237,14 @@ a scale or without. These times are from bench/main.stet, and include learning.
 | 10 ready tasks, with about 600,000 different sizes | 450 ns |
 | 1,000,000 ready tasks, submitted before anything is learned | 1,250 ns |
 
-These are means. A `finish` that rebuilds a table takes time for each size and each waiting task of
-its kind, so a million jobs of one kind that arrive together, all of different sizes, take about
-20 s to compare. A simulation plays every turn, so give large sizes a large `turn`. Comparing ten
-million jobs, at 105 million turns for each policy, takes 12 s and 800 MB.
+These are means. Averaged over a run, a `finish` that rebuilds a table takes time for each size and
+each waiting task of its own kind, however many other tasks wait or have come and gone. Those that
+wait only deepen the tree that ranks every task, by a level each time that they double. So two
+million checks that arrive in pairs take 0.3 s behind 100,000 reports, even with a memory of 1. But
+a million jobs of one kind that arrive together, all of different sizes, take about 20 s to compare.
+
+A simulation plays every turn, so give large sizes a large `turn`. Comparing ten million jobs, at
+105 million turns for each policy, takes 12 s and 800 MB.
 
 ## What's proved
 **The scheduler**

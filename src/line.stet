@@ -20,7 +20,8 @@ pub data Task { id: Int, kind_number: Size, service: Ticks, ready_since: Int }
 pub data Waiter { task: Task, index: Index }
 
 // The places of one kind are linked from back to front, so that `reindex` can skip the other kinds.
-// A link can lead to a gap, and one that's before the line's front ends the chain.
+// A link can lead to a gap until `reindex` has passed it once. One that's before the line's front
+// ends the chain.
 type Place { task: Task, previous_of_kind: Int }
 
 const no_position = -1
@@ -41,7 +42,7 @@ pub type Line {
   claim @front == @places.size or @tree.leaves()[@front] is not none
   claim if @newest is some(newest) { newest.index.finishes() > 0 }
   claim @size == listed(@places, @tree.leaves(), @places.size).size + Int(@newest is not none)
-  claim are_linked(@places, @last_of_kind, @places.size)
+  claim are_linked(@places, @tree.leaves(), @last_of_kind, @places.size)
 
 // The line as a plain list, from front to back. The claims on its methods are about this.
 pub spec fn Line.waiters(self) -> List<Waiter> {
@@ -139,11 +140,22 @@ pub fn Line.reindex(edit self, kind_number: Int, index_at: fn(Int) -> Index) {
     if newest.index.finishes() == 0 { panic("a task has some chance of finishing") }
   }
 
+  spec places = @places
   spec leaves = @tree.leaves()
-  var position = @last_of_kind.get(kind_number) else no_position
+  var position = @last_of_kind.get(kind_number) else no_position, behind = no_position
   while position >= @front {
     invariant position < @places.size and @tree.leaves().size == leaves.size
     invariant if position >= 0 { @places[position].task.kind_number == kind_number }
+    invariant have_same_tasks(places, @places)
+    invariant are_linked(@places, leaves, @last_of_kind, @places.size)
+    invariant if behind == no_position {
+      position == (@last_of_kind.get(kind_number) else no_position)
+    } else {
+      0 <= behind < @places.size
+        and @places[behind].task.kind_number == kind_number
+        and @places[behind].previous_of_kind == position
+    }
+
     invariant every at, leaf in leaves {
       if leaf is not none and at > position and @places[at].task.kind_number == kind_number {
         @tree.leaves()[at] == index_at(@places[at].task.service)
@@ -152,12 +164,30 @@ pub fn Line.reindex(edit self, kind_number: Int, index_at: fn(Int) -> Index) {
       }
     }
 
+    // A gap is taken out of the chain, so that only one call pays for it. While other kinds keep
+    // the line long, it may be a long time until `close_gaps`.
     place = @places[position]
-    if @tree.at(position) is not none { @tree.set(position, index_at(place.task.service)) }
+    if @tree.at(position) is not none {
+      @tree.set(position, index_at(place.task.service))
+      behind = position
+    } else if behind == no_position {
+      @last_of_kind[kind_number] = place.previous_of_kind
+    } else {
+      @places[behind].previous_of_kind = place.previous_of_kind
+    }
+
     position = place.previous_of_kind
   }
 
-  proof reindexing_keeps_order(@places, leaves, @tree.leaves(), @places.size, kind_number, index_at)
+  proof reindexing_keeps_order(
+    places,
+    leaves,
+    @places,
+    @tree.leaves(),
+    @places.size,
+    kind_number,
+    index_at,
+  )
 }
 
 // Gives the newest task the next position, and a leaf in the tree.
@@ -247,7 +277,8 @@ fn Line.close_gaps(edit self) {
         and listed(places, leaves, position)[at] == Waiter { task: @places[at].task, index }
     }
 
-    invariant are_linked(@places, @last_of_kind, indexes.size)
+    // With no leaves to count as gaps, the new chains skip nothing.
+    invariant are_linked(@places, [], @last_of_kind, indexes.size)
 
     index = @tree.at(position) else continue
     @places[indexes.size] = linked(edit @last_of_kind, @places[position].task, indexes.size)

@@ -15,23 +15,32 @@ spec fn listed(places: [Place], leaves: [Index?], end: Int) -> List<Waiter> {
   }
 }
 
-// `link` is the last position before `end` that has this kind, or no position if there's none.
-spec fn is_last_of_kind(places: [Place], kind_number: Int, end: Int, link: Int) -> Bool {
+// `link` is a position before `end` that has this kind, or no position. Any places of the kind that
+// it skips are gaps.
+spec fn is_link(places: [Place], leaves: [Index?], kind_number: Int, end: Int, link: Int) -> Bool {
   no_position <= link < end <= places.size
     and (link == no_position or places[link].task.kind_number == kind_number)
-    and every between in link + 1..end { places[between].task.kind_number != kind_number }
+    and every between in link + 1..end {
+      if places[between].task.kind_number == kind_number {
+        between < leaves.size and leaves[between] is none
+      }
+    }
 }
 
-// Each kind's chain has all of its places before `end`, and no others.
-spec fn are_linked(places: [Place], last_of_kind: [Int], end: Int) -> Bool {
+// Each kind's chain has all of its waiters before `end`, and no place of another kind.
+spec fn are_linked(places: [Place], leaves: [Index?], last_of_kind: [Int], end: Int) -> Bool {
   0 <= end <= places.size
     and (every kind_number, last in last_of_kind {
-      is_last_of_kind(places, kind_number, end, last)
+      is_link(places, leaves, kind_number, end, last)
     })
     and every at in 0..end {
       places[at].task.kind_number < last_of_kind.size
-        and is_last_of_kind(places, places[at].task.kind_number, at, places[at].previous_of_kind)
+        and is_link(places, leaves, places[at].task.kind_number, at, places[at].previous_of_kind)
     }
+}
+
+spec fn have_same_tasks(places: [Place], others: [Place]) -> Bool {
+  others.size == places.size and every at, place in places { others[at].task == place.task }
 }
 
 proof fn gaps_add_nothing(places: [Place], leaves: [Index?], from: Int, end: Int) {
@@ -104,12 +113,14 @@ proof fn beats_all(places: [Place], leaves: [Index?], end: Int, best: Index) {
 proof fn reindexing_keeps_order(
   places: [Place],
   leaves: [Index?],
+  new_places: [Place],
   new_leaves: [Index?],
   end: Int,
   kind_number: Int,
   index_at: fn(Int) -> Index,
 ) {
   require 0 <= end <= places.size <= leaves.size, new_leaves.size == leaves.size
+  require have_same_tasks(places, new_places)
   require every at in 0..end {
     if leaves[at] is not none and places[at].task.kind_number == kind_number {
       new_leaves[at] == index_at(places[at].task.service)
@@ -118,7 +129,7 @@ proof fn reindexing_keeps_order(
     }
   }
 
-  spec after = listed(places, new_leaves, end)
+  spec after = listed(new_places, new_leaves, end)
   claim after.size == listed(places, leaves, end).size
   claim every at, before in listed(places, leaves, end) {
     after[at].task == before.task
