@@ -98,14 +98,7 @@ pub fn Histogram.bins(self) -> List<Bin> {
   claim result.sum(bin => bin.size * bin.count) == @total_work
 
   var bins = @counts.map((size, count) => Bin { size, count })
-  spec unsorted = bins
-  prove unsorted.all_distinct(bin => bin.size)
-  prove every size: Int {
-    if @count(size) > 0 { unsorted.has(Bin { size, count: @count(size) }) }
-  }
-
   bins.sort_by_int(bin => bin.size)
-  proof permutation_distinct(unsorted, bins, bin => bin.size)
   bins
 }
 

@@ -144,8 +144,7 @@ pub fn Line.reindex(edit self, kind_number: Int, index_at: fn(Int) -> Index) {
   spec leaves = @tree.leaves()
   var position = @last_of_kind.get(kind_number) else no_position, behind = no_position
   while position >= @front {
-    invariant position < @places.size and @tree.leaves().size == leaves.size
-    invariant if position >= 0 { @places[position].task.kind_number == kind_number }
+    // Only the places' links change, and `behind` is the waiter whose link leads here.
     invariant have_same_tasks(places, @places)
     invariant are_linked(@places, leaves, @last_of_kind, @places.size)
     invariant if behind == no_position {

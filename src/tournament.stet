@@ -133,6 +133,7 @@ pub fn Tournament.enter(edit self, position: Int, index: Index) {
         == if at == capacity + position and node < capacity { newcomer } else { before[at] }
     }
 
+    // Only the match that it has climbed to can be out of date.
     invariant every at in 1..capacity { at == node or is_played(@nodes, at) }
     invariant if 1 <= node < capacity {
       winner(@nodes[2 * node], @nodes[2 * node + 1])

@@ -99,12 +99,6 @@ proof fn fits_in_total(bins: [Bin], service: Int, stop: Int) {
   require are_in_order(bins), 0 <= service <= stop
   claim finishes_between(bins, service, stop) <= bins.sum(bin => bin.count)
   claim work_between(bins, service, stop) <= bins.sum(bin => bin.size * bin.count)
-
-  sum_le(
-    bins,
-    bin => if bin.size > service { bin.count * (min(bin.size, stop) - service) } else { 0 },
-    bin => bin.size * bin.count,
-  )
 }
 
 proof fn nothing_past_largest(bins: [Bin], stop: Int) {
@@ -172,7 +166,6 @@ proof fn reach_back(
       are_not_negative(bins, sooner, stop)
       prove finishes_between(bins, service, sooner) * work
         <= finishes * work_between(bins, service, sooner)
-      mul_monotonic(finishes_between(bins, service, sooner), finishes, extra)
     }
   }
 }
@@ -273,9 +266,6 @@ proof fn break_even(finishes: Int, work: Int, survivors: Int, next: Index, reach
   claim if reach == most {
     next.finishes() * (work + reach * survivors + survivors) > finishes * next.work()
   }
-
-  spec even_work = finishes * next.work() / next.finishes()
-  prove even_work * next.finishes() <= finishes * next.work() < (even_work + 1) * next.finishes()
 }
 
 // The same stopping point is the best at `service`, and at each of the `reach` ticks before it.

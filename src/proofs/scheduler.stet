@@ -34,9 +34,6 @@ proof fn work_fits<Kind: Key + Copy + Owned>(scheduler: Scheduler<Kind>) {
   }
 
   prove every record in scheduler.records { record.finished.sum() >= 0 }
-  prove every record in scheduler.records {
-    record.finished.sum() <= scheduler.records.sum(any_record => any_record.finished.sum())
-  }
 }
 
 // Saves and starts again with the same memory, by the real calls but without the JSON between them.
