@@ -281,9 +281,10 @@ unchanged.
 - With a scale it holds the same tasks, each at its size × `new_ticks` / `saved_ticks`, exact and
   rounded up, and forgets them in the same order. A scale whose two numbers are equal accepts the
   same learning as no scale, and gives the same sizes in the same order.
-- Before any JSON is written, saving is refused exactly when a kind holds more than 2^61 of work.
-- Whatever is saved can be started from with the same memory and no scale. That loses no task,
-  invents none and keeps their order.
+- Saving is refused as too much work exactly when a kind holds more than 2^61. Refusing a kind that
+  doesn't read back is only tested.
+- So long as its JSON reads back as it was written, whatever is saved can be started from with the
+  same memory and no scale. That loses no task, invents none and keeps their order.
 
 **Indexes and tables**
 - Comparing two indexes gives the exact answer for any integers, and never overflows. Indexes can't
@@ -328,12 +329,17 @@ These would panic, and not give a wrong answer.
   should.
 - That saved JSON reads back as it was written, for numbers, cases and any text, and that it's
   refused if it's cut short, is malformed or has a kind twice.
-- `mean`, the text and numbers of `report`, which `Misuse` or `BadLearning` a refusal gives, and
-  that a drained line shrinks its tree. That space goes with the tasks held was only measured by
-  hand.
+- That saving is refused for a kind that doesn't read back as itself, and not for one that does.
+  `save` reads back each kind that it writes, on every call.
+- That one kind's backlog doesn't make another kind's rebuilds slow, which test/other_backlog.sh
+  times behind 100,000 reports.
+- `mean`, the text and numbers of `report`, which `Misuse`, `CannotSave` or `BadLearning` a refusal
+  gives, and that a drained line shrinks its tree. That space goes with the tasks held was only
+  measured by hand.
 
 Tests also compare tables with the definition, and every decision with a plain scheduler's, for up
 to 300 kinds, queues of 300 and clocks near 2^60. They do so with memories, restarts and scales too.
-test/backlog.stet drains 200,000 tasks, test/long_queue.sh times 100,000 jobs under a memory, and
-test/readme.sh runs this page's examples of saving and of a scale in a new project. A scale that's
-out of range, and one on ten million tasks, were only tried by hand.
+test/backlog.stet drains 200,000 tasks, and test/long_queue.sh times 100,000 jobs under a memory.
+test/readme.sh runs this page's examples of saving and of a scale in a new project, and checks that
+seven harmful changes to the kinds' type each stop a release. A scale that's out of range, and one
+on ten million tasks, were only tried by hand.
