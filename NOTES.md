@@ -9,65 +9,36 @@ None.
 2. No decision depends on how much work a task really has left.
 3. Indexes are compared exactly, however large their integers are.
 4. A table gives the true Gittins index of its histogram, at every amount of service.
-5. Every finished task is counted once, under its own kind, at the size that it had. Only a memory
-   makes a histogram forget one, and only a scale changes its size.
+5. A kind's histogram counts each of its finished tasks once, along with those that it started with,
+   and only a scale changes a size. With a memory of M, it's exactly the last M of them, or all of
+   them if there are fewer.
 6. No task is lost or kept from having turns, and the server never idles while one is ready.
 7. The comparison is fair: both policies get the same jobs and turns, and waits are measured alike.
-8. With a memory of M, a kind's histogram is exactly its last M finished tasks, or all of them if
-   there are fewer, counting those that it started with.
-9. Saving and starting again with the same memory loses no task held, invents none, and keeps the
-   order in which they'll be forgotten.
+8. Whatever saving returns, the same program can start from it with the same memory and no scale. It
+   then holds the same tasks under the same kinds, and forgets them in the same order.
+9. Saving never changes the scheduler. It's refused only if a kind that it would write doesn't read
+   back as itself, or if one kind's tasks add up to more than 2^61.
 10. No saved learning that's accepted can make a later call overflow or panic, at any scale.
-11. A scheduler that starts with a scale holds the same tasks as it would without one, each at its
-    scaled size, and forgets them in the same order.
-12. A scale whose two numbers are equal changes nothing.
-13. Whatever saving returns, the same program can start from it with the same memory and no scale,
-    and then holds the same tasks under the same kinds.
-14. Saving is refused only for the two reasons below, and never changes the scheduler.
-15. One kind's backlog doesn't make another kind's rebuilds slow.
+11. A scale changes only the saved sizes, and not even those if its two numbers are equal. The
+    scheduler holds the same tasks as it would without one, and forgets them in the same order.
+12. One kind's backlog doesn't make another kind's rebuilds slow.
 
 ## Other rules
-- The waiting limit measures the time since a task arrived or last ran, and a task that has passed
-  it gets one turn. So it limits each pause, and not a job's whole wait.
-- A turn of no ticks starts a task's wait over, like any other turn.
 - A task has passed the limit when its current pause is longer than that, and not when it's equal.
-- If indexes tie, the longer waiter runs. If their pauses tie too, it's the one that became ready in
-  the earlier call.
+- Of two tasks that became ready at the same tick, the one from the earlier call has waited longer.
 - The scheduler never cuts a turn short, for an arrival or for the limit. Both take effect at the
   next dispatch.
-- A task that finishes with no service on the clock counts as one tick.
-- A task of a new kind, or one whose service has reached the largest size in its kind's table, has
-  the index 1 / (service + 1). That's so even if larger sizes were once known.
-- A finished task is in its kind's histogram at once. The kind's table is rebuilt when the tasks
-  that have finished since its last build number at least a sixteenth of those it was built from.
-- When a table is rebuilt, the waiting tasks of its kind get their new indexes at once.
-- A memory runs from 1 to `max_ticks`, and each kind has that many places of its own. Every task
-  that's held counts the same, however old. With no memory, nothing is forgotten.
-- Space goes with the tasks held, and not with the memory or with all that ever finished.
-- Saving is allowed during a turn. It holds nothing of unfinished tasks, so it leaves out a kind of
-  which none has finished.
-- Saving is refused if a kind that it would write doesn't read back as that same kind, or if the
-  tasks that any one kind holds add up to more than 2^61. If both apply, it gives the second reason.
-- A scheduler that starts from saved learning has its own limit and memory, and no tasks. Its clock
-  and ids start at 0, and every table is built afresh. It keeps each kind's newest tasks, as many as
-  its memory allows.
+- Every task that's held counts the same, however old, and one that's forgotten counts for nothing.
+  So a kind's index past its largest size is that of a new kind, even if it once had larger sizes.
+- A save leaves out a kind that holds no tasks, though a start accepts one. It lists the rest in the
+  order that the scheduler first met them.
+- If both reasons to refuse a save apply, it gives `too_much_held`.
 - A scheduler with a memory refuses learning that was saved without one, even if that's empty. A
   scheduler with no memory keeps no order, even if it started from learning that had one.
-- Saved learning is refused whole if it's cut short or malformed, has a size or a count below 1, has
-  a kind twice, or has a kind whose sizes add up to more than 2^61. That goes for the tasks that a
-  smaller memory would drop too. Bins that aren't in rising order of size are malformed.
-- A scale is "N for D", each from 1 to `max_ticks`. A saved size becomes size × N / D, worked out
-  exactly and rounded up. Sizes that become equal share a bin, and tables are built from the new
-  sizes.
-- A scale applies once, to the saved sizes of every kind. The waiting limit, the memory, a
-  comparison's jobs and turns, and tasks that finish later aren't scaled. A later save holds the
-  sizes as they then are, with nothing of the scale.
-- A start is refused as too much work if the tasks that a kind would hold add up to more than 2^61
-  once they're scaled. Those that the memory drops don't count toward that.
-- Learning that's refused with no scale is refused at every scale, even one that would bring its
-  sizes under 2^61. If several kinds have bad sizes or too much work, the reason is the first one's.
-- In a comparison, a memory, saved learning and its scale apply only to the Gittins side.
+- Saved learning is refused whole, even for a task that a smaller memory would drop. If several
+  kinds have bad sizes or too much work, the reason is the first one's.
+- Saved bins that aren't in rising order of size are `malformed`.
 - In a simulation, jobs that arrive together get in line in the order that they were listed, and
   ahead of a task whose turn ends at that tick. Switching tasks takes no time.
-- A simulation whose jobs wouldn't all be done by `max_ticks` fails before it starts.
-- A report gives each mean wait to the nearest tenth of a tick, and rounds a half up.
+- A report has the kinds in the order that the jobs were listed. It gives each mean wait to the
+  nearest tenth of a tick, and rounds a half up.
