@@ -31,6 +31,18 @@ test "the report has a row for each kind" {
   ]
 }
 
+test "the report's kinds are in the order that the jobs were listed, and not that they arrived" {
+  jobs: List<Job<Text>> = [
+    Job { kind: "report", arrival: 5, size: 3 },
+    Job { kind: "check", arrival: 0, size: 2 },
+    Job { kind: "check", arrival: 5, size: 1 },
+  ]
+
+  lines = compare(jobs, waiting_limit: 100, turn: 1).report(kind => kind).lines()
+  expect lines[2..].map(line => line.words().list().join(" "))
+    == ["report 1 1.0 1.0 1 1", "check 2 0.5 0.5 1 1", "all 3 0.7 0.7 1 1"]
+}
+
 test "the report's mean is right even where a float can't hold it" {
   size = each((1 << 53) + 1, max_ticks - 1)
   jobs: List<Job<Text>> = [

@@ -21,6 +21,18 @@ test "saved learning has the tasks held, and their order if there's a memory" {
   expect scheduler.save() == if memory is none { without_order } else { with_order }
 }
 
+test "kinds are saved in the order that they were first submitted, and not that they finished" {
+  var scheduler = Scheduler<Text>.new(max_ticks, memory: 3)
+  for kind in ["b", "a"] { _ = scheduler.submit(kind, 0) }
+  expect scheduler.dispatch(0) == 0
+  scheduler.preempt(1)
+  expect scheduler.dispatch(1) == 1
+  scheduler.finish(3)
+  expect scheduler.dispatch(3) == 0
+  scheduler.finish(7)
+  expect scheduler.save() == `{"in_order":[{"kind":"b","tasks":[5]},{"kind":"a","tasks":[2]}]}`
+}
+
 test "a save during a turn has nothing of unfinished tasks, and the turn goes on" {
   var scheduler = Scheduler<Text>.new(max_ticks, memory: each(3, none)), now = 0
   finishes(edit scheduler, edit now, "a", [6])
@@ -61,6 +73,12 @@ test "learning that was saved before anything finished starts a scheduler that k
   expect scheduler.histogram("a").task_count == 0 and scheduler.index("a", 4).ties(Index(1, 5))
 }
 
+test "a saved kind with no tasks is accepted, and is left out of the next save" {
+  scheduler = start(`{"in_order":[{"kind":"a","tasks":[]},{"kind":"b","tasks":[7]}]}`, 3)
+  expect held(scheduler, "a") == [] and scheduler.index("a", 4).ties(Index(1, 5))
+  expect scheduler.save() == `{"in_order":[{"kind":"b","tasks":[7]}]}`
+}
+
 test "a kind's saved sizes can add up to 2^61 and no more, and a whole clock still fits after" {
   memory: Memory? = each(none, 1, 3)
   saved = saved_after([1 << 61], memory)
@@ -85,6 +103,16 @@ test "saving is refused for as long as a kind holds more than 2^61" {
   } else {
     expect held(start(scheduler.save(), memory), "a") == [5]
   }
+}
+
+test "a running task only makes room for a save once it has finished" {
+  var scheduler = Scheduler<Text>.new(max_ticks, memory: 1), now = 0
+  finishes(edit scheduler, edit now, "a", [(1 << 61) + 1])
+  id = scheduler.submit("a", now)
+  expect scheduler.dispatch(now) == id
+  expect scheduler.save() fails :too_much_held
+  scheduler.finish(now + 3)
+  expect scheduler.save() == `{"in_order":[{"kind":"a","tasks":[3]}]}`
 }
 
 test "two kinds can be saved with more than 2^61 between them" {
@@ -116,6 +144,13 @@ test "bad sizes are refused, even those that the memory would drop" {
 
   saved = with_order.replace("[7]", "[{sizes}]")
   expect refusal(saved, each(1, none)) == reason
+}
+
+test "of two bad kinds, the first gives the reason" {
+  too_small = `{"kind":"a","tasks":[0]}`
+  too_large = `{"kind":"b","tasks":[2305843009213693953]}`
+  expect start("\{\"in_order\":[{too_small},{too_large}]}", 3) fails :size_below_one
+  expect start("\{\"in_order\":[{too_large},{too_small}]}", 3) fails :too_much_work
 }
 
 test "bad bins are refused" {
@@ -212,6 +247,13 @@ test "saving is refused if a kind's JSON leaves out what tells it from another" 
   expect held(scheduler, Errand { depot: 1 }) == [2]
   expect scheduler.index(Errand { depot: 1 }, 0).ties(Index(1, 2))
   expect scheduler.submit(Errand { depot: 1 }, now) == depots.size
+}
+
+test "too much work is the reason, even if an earlier kind doesn't read back" {
+  var scheduler = Scheduler<Errand>.new(max_ticks, memory: each(1000, none)), now = 0
+  finishes(edit scheduler, edit now, Errand { depot: 1 }, [2])
+  finishes(edit scheduler, edit now, Errand { depot: 0 }, [(1 << 61) + 1])
+  expect scheduler.save() fails :too_much_held
 }
 
 test "a kind with no finished task can't make saving be refused" {

@@ -61,6 +61,15 @@ test "scaled tasks are forgotten in their order, and later tasks aren't scaled" 
   expect held(scheduler, "a") == [2, 7]
 }
 
+test "each start scales the sizes as they were last saved, with their rounding" {
+  var scheduler = start(saved_after([4, 1], 3), 3, scale_of(1, 3))
+  expect held(scheduler, "a") == [1, 2]
+  scheduler = start(scheduler.save(), 3, scale_of(3, 1))
+  expect held(scheduler, "a") == [3, 6]
+  scheduler = start(scheduler.save(), 3, scale_of(3, 1))
+  expect scheduler.save() == `{"in_order":[{"kind":"a","tasks":[18,9]}]}`
+}
+
 test "a huge size is scaled exactly, though its product is more than an Int holds" {
   memory: Memory? = each(none, 1)
   saved = saved_after([(1 << 60) + 1], memory)
