@@ -9,6 +9,7 @@ import ./src/histogram
 import ./src/index
 import ./src/index_table
 import ./src/learning
+import ./src/limits
 import ./src/scale { unscaled }
 import ./src/scheduler
 import ./src/simulation
@@ -17,10 +18,12 @@ pub type Scheduler<Kind: Key + Copy + Owned> = scheduler.Scheduler<Kind>
 pub type Misuse = scheduler.Misuse
 pub type BadLearning = learning.BadLearning
 pub type CannotSave = learning.CannotSave
-pub type Ticks = scheduler.Ticks
-pub type Memory = scheduler.Memory
 pub type Scale = scale.Scale
-pub const max_ticks = scheduler.max_ticks
+
+pub type Ticks = limits.Ticks
+pub type Length = limits.Length
+pub type Memory = limits.Memory
+pub const max_ticks = limits.max_ticks
 
 pub type Index = index.Index
 pub type IndexTable = index_table.IndexTable
@@ -30,7 +33,6 @@ pub type Bin = histogram.Bin
 pub type TooMuchWork = histogram.TooMuchWork
 
 pub type Job<Kind: Key + Copy + Owned> = simulation.Job<Kind>
-pub type Length = simulation.Length
 pub type Delay = simulation.Delay
 pub type ClockOverflow = simulation.ClockOverflow
 pub type Comparison<Kind: Key + Copy + Owned> = comparison.Comparison<Kind>

@@ -1,9 +1,10 @@
 // Plays the same jobs under the scheduler and under round-robin, and sums up their waits.
 
 import unicode
+import ./limits { Length }
 import ./policy { Gittins, RoundRobin }
 import ./scheduler { Scheduler }
-import ./simulation { ClockOverflow, Delay, Job, Length, outlast_the_clock, play }
+import ./simulation { ClockOverflow, Delay, Job, outlast_the_clock, play }
 
 // The delays of a group of jobs. Many waits overlap, so their total may not fit in an Int.
 pub data Waits { job_count: Int = 0, total: i128 = 0, longest_pause: Int = 0 }

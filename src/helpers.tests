@@ -1,8 +1,9 @@
 // What the tests of a memory, of saving and of scales share.
 
 import ./learning { BadLearning }
+import ./limits { Memory, max_ticks }
 import ./scale { Scale, unscaled }
-import ./scheduler { Memory, Scheduler, max_ticks }
+import ./scheduler { Scheduler }
 
 // Submits, runs and finishes a task of each size, one after another.
 pub fn finishes<Kind: Key + Copy + Owned>(

@@ -3,9 +3,10 @@ import random
 import system { FakeDisk }
 import ./helpers { finishes, held, refusal, saved_after, start }
 import ./index { Index }
+import ./limits { Memory, max_ticks }
 import ./plain { PlainScheduler }
 import ./scale { Scale }
-import ./scheduler { Memory, Scheduler, max_ticks }
+import ./scheduler { Scheduler }
 
 // Files in these forms have to stay readable.
 const with_order = `{"in_order":[{"kind":"a","tasks":[4,9,4]},{"kind":"b","tasks":[7]}]}`

@@ -9,7 +9,7 @@
 part proofs/line
 
 import ./index { Index }
-import ./scheduler { Ticks }
+import ./limits { Ticks }
 import ./tournament { Tournament, is_power_of_two }
 
 const min_capacity = 8

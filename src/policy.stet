@@ -1,6 +1,7 @@
 // The ways to share a server that a simulation can play.
 
-import ./scheduler { Scheduler, Ticks }
+import ./limits { Ticks }
+import ./scheduler { Scheduler }
 
 // A policy is told each task's kind and the time, and never a size. It numbers the tasks from 0, in
 // the order that they arrive.

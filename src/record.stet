@@ -6,8 +6,8 @@ import ./learning {
   BadLearning, are_sound_bins, are_sound_sizes, bins_suit, check_bins, check_sizes, scale_bins,
   scale_sizes, sizes_suit,
 }
+import ./limits { Memory }
 import ./scale { Scale }
-import ./scheduler { Memory }
 
 // A table is rebuilt when the new tasks number one for every this many that it was built from.
 const relearn_share = 16

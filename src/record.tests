@@ -1,7 +1,8 @@
 import ./helpers { finishes, held }
 import ./histogram { Bin }
 import ./index { Index }
-import ./scheduler { Scheduler, max_ticks }
+import ./limits { max_ticks }
+import ./scheduler { Scheduler }
 
 test "a memory holds each kind's last tasks, and a size with none left has no bin" {
   var scheduler = Scheduler<Text>.new(max_ticks, memory: 3), now = 0

@@ -1,7 +1,7 @@
 // Converts saved sizes to the ticks of another clock or server.
 
 import ./histogram { Bin, count_in }
-import ./simulation { Length }
+import ./limits { Length }
 
 // What took `saved_ticks` in the run that saved it takes `new_ticks` now.
 pub data Scale { new_ticks: Length, saved_ticks: Length }

@@ -2,8 +2,9 @@ import random
 import ./helpers { finishes, held, refusal, saved_after, start }
 import ./histogram { Bin }
 import ./index { Index }
+import ./limits { Memory, max_ticks }
 import ./plain { plain_scaled }
-import ./scheduler { Memory, Scheduler, max_ticks }
+import ./scheduler { Scheduler }
 
 fn scale_of(new_ticks: Length, saved_ticks: Length) -> Scale { Scale { new_ticks, saved_ticks } }
 

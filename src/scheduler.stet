@@ -6,19 +6,10 @@ import json { Json }
 import ./histogram { Bin, Histogram, bins_give_counts }
 import ./index { Index }
 import ./learning { BadLearning, CannotSave, Learning, bins_suit, max_saved_work, sizes_suit }
+import ./limits { Memory, Ticks, max_ticks }
 import ./line { Line, Task, Waiter, is_first_highest }
 import ./record { Record }
 import ./scale { Scale, unscaled }
-
-// This is half of what an Int holds, so two times can always be added. In nanoseconds it's 146
-// years.
-pub const max_ticks = (1 << 62) - 1
-
-// A time or a length of time, in whatever unit the caller's clock counts.
-pub type Ticks = Int where 0 <= it <= max_ticks
-
-// How many of each kind's finished tasks a scheduler holds.
-pub type Memory = Int where 1 <= it <= max_ticks
 
 // Why a call was refused. A refused call changes nothing.
 pub type Misuse = clock_went_back | already_running | nothing_running

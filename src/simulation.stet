@@ -2,10 +2,8 @@
 
 part proofs/simulation
 
+import ./limits { Length, Ticks, max_ticks }
 import ./policy { Policy }
-import ./scheduler { Ticks, max_ticks }
-
-pub type Length = Int where 1 <= it <= max_ticks
 
 pub data Job<Kind: Key + Copy + Owned> { kind: Kind, arrival: Ticks, size: Length }
 
