@@ -2,12 +2,9 @@
 
 import json { Json, RawJson }
 import ./histogram { Bin, are_in_order, count_in }
+import ./limits { claimed_work_limit, max_saved_work }
 import ./record { newest }
 import ./scale { Scale, keeps_order }
-
-// The most that one kind's saved sizes can add up to, before or after they're scaled. A whole clock
-// of new work then still fits in an Int, with room for the tasks that were too quick for the clock.
-pub const max_saved_work = 1 << 61
 
 // A scheduler with a memory saves each task's size, oldest first. Those are never run together into
 // counts, so a small file can't ask for a huge amount of memory. One without a memory saves its
@@ -126,7 +123,7 @@ pub fn check_bins(bins: [Bin]) fails BadLearning {
 // Scales sizes that have been checked, and fails if that makes them too much work.
 pub fn scale_sizes(sizes: [Int], scale: Scale) -> List<Int> fails BadLearning {
   proved require every size in sizes { size >= 1 }
-  claim succeeds == (scale.sizes(sizes).sum() <= 1 << 61)
+  claim succeeds == (scale.sizes(sizes).sum() <= claimed_work_limit())
   claim if succeeds { result == scale.sizes(sizes) and are_sound_sizes(result) }
   claim never panics
 
@@ -141,7 +138,7 @@ pub fn scale_sizes(sizes: [Int], scale: Scale) -> List<Int> fails BadLearning {
 // Does the same for bins. Scaling keeps them in order, so sizes that become equal are neighbors.
 pub fn scale_bins(bins: [Bin], scale: Scale) -> List<Bin> fails BadLearning {
   proved require are_sound_bins(bins)
-  claim succeeds == (scale.work(bins) <= 1 << 61)
+  claim succeeds == (scale.work(bins) <= claimed_work_limit())
   claim if succeeds {
     are_sound_bins(result) and every size: Int { count_in(result, size) == scale.count(bins, size) }
   }
@@ -189,19 +186,20 @@ pub spec fn Learning.suits(self, memory: Int?, scale: Scale) -> Bool {
 pub spec fn sizes_suit(sizes: [Int], memory: Int?, scale: Scale) -> Bool {
   claim if scale.new_ticks == scale.saved_ticks { result == are_sound_sizes(sizes) }
 
-  are_sound_sizes(sizes) and scale.sizes(newest(sizes, memory else sizes.size)).sum() <= 1 << 61
+  are_sound_sizes(sizes)
+    and scale.sizes(newest(sizes, memory else sizes.size)).sum() <= claimed_work_limit()
 }
 
 pub spec fn bins_suit(bins: [Bin], scale: Scale) -> Bool {
   claim if scale.new_ticks == scale.saved_ticks { result == are_sound_bins(bins) }
 
-  are_sound_bins(bins) and scale.work(bins) <= 1 << 61
+  are_sound_bins(bins) and scale.work(bins) <= claimed_work_limit()
 }
 
 pub spec fn are_sound_sizes(sizes: [Int]) -> Bool {
-  (every size in sizes { size >= 1 }) and sizes.sum() <= 1 << 61
+  (every size in sizes { size >= 1 }) and sizes.sum() <= claimed_work_limit()
 }
 
 pub spec fn are_sound_bins(bins: [Bin]) -> Bool {
-  are_in_order(bins) and bins.sum(bin => bin.size * bin.count) <= 1 << 61
+  are_in_order(bins) and bins.sum(bin => bin.size * bin.count) <= claimed_work_limit()
 }

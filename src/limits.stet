@@ -12,3 +12,15 @@ pub type Length = Int where 1 <= it <= max_ticks
 
 // How many of each kind's finished tasks a scheduler holds.
 pub type Memory = Int where 1 <= it <= max_ticks
+
+// The most that one kind's saved sizes can add up to, before or after they're scaled. A whole clock
+// of new work then still fits in an Int, with room for the tasks that were too quick for the clock.
+pub const max_saved_work = 1 << 61
+
+// The same limit, as the claims state it. Its figure is written out again so that a slip in either
+// one fails a proof.
+pub spec fn claimed_work_limit() -> Int { 1 << 61 }
+
+// A kind's total work can't overflow until a scheduler has had more tasks than this. Saved work and
+// a whole clock of new work leave room for a tick from each.
+pub spec fn claimed_task_limit() -> Int { 1 << 61 }

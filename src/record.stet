@@ -6,7 +6,7 @@ import ./learning {
   BadLearning, are_sound_bins, are_sound_sizes, bins_suit, check_bins, check_sizes, scale_bins,
   scale_sizes, sizes_suit,
 }
-import ./limits { Memory }
+import ./limits { Memory, claimed_work_limit }
 import ./scale { Scale }
 
 // A table is rebuilt when the new tasks number one for every this many that it was built from.
@@ -44,8 +44,8 @@ pub type Record {
     @learned_count + @new_count == @histogram.task_count
       and every bin in @table.bins { bin.count <= @histogram.count(bin.size) }
   }
-  // No more than 2^61 of its work is from earlier runs.
-  claim @histogram.total_work <= (1 << 61) + @finished.sum()
+  // Its work from earlier runs is within the limit on saved work.
+  claim @histogram.total_work <= claimed_work_limit() + @finished.sum()
   claim every size in @finished { size >= 1 }
 
 // The last `count` sizes, or all of them if there are fewer.
@@ -114,7 +114,7 @@ fn Record.start(
   take order: Deque<Int>,
   inherited: ProofOnly<List<Int>>,
 ) -> Record {
-  proved require histogram.total_work <= 1 << 61
+  proved require histogram.total_work <= claimed_work_limit()
   proved require every size in order.items() { size >= 1 }
   proved require if memory is some(most) {
     order.items() == newest(inherited, most) and histogram.holds(order.items())

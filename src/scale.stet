@@ -1,7 +1,7 @@
 // Converts saved sizes to the ticks of another clock or server.
 
 import ./histogram { Bin, count_in }
-import ./limits { Length }
+import ./limits { Length, claimed_work_limit }
 
 // What took `saved_ticks` in the run that saved it takes `new_ticks` now.
 pub data Scale { new_ticks: Length, saved_ticks: Length }
@@ -11,7 +11,12 @@ pub const unscaled = Scale { new_ticks: 1, saved_ticks: 1 }
 // Returns the size in new ticks, rounded up, or none if that's more than an Int holds.
 internal fn Scale.apply(self, size: Int) -> Int? {
   proved require size >= 1
-  claim if result is some(scaled) { scaled == @size(size) } else { @size(size) > 1 << 61 }
+  claim if result is some(scaled) {
+    scaled == @size(size)
+  } else {
+    @size(size) > claimed_work_limit()
+  }
+
   claim never panics
 
   size.mul_div(@new_ticks, @saved_ticks, :ceiling)

@@ -5,8 +5,8 @@ part proofs/scheduler
 import json { Json }
 import ./histogram { Bin, Histogram, bins_give_counts }
 import ./index { Index }
-import ./learning { BadLearning, CannotSave, Learning, bins_suit, max_saved_work, sizes_suit }
-import ./limits { Memory, Ticks, max_ticks }
+import ./learning { BadLearning, CannotSave, Learning, bins_suit, sizes_suit }
+import ./limits { Memory, Ticks, claimed_task_limit, claimed_work_limit, max_saved_work, max_ticks }
 import ./line { Line, Task, Waiter, is_first_highest }
 import ./record { Record }
 import ./scale { Scale, unscaled }
@@ -344,9 +344,8 @@ pub fn Scheduler.finish(edit self, now: Ticks) fails Misuse {
   }
 }
 
-// Saved work and a whole clock of new work leave room for a tick from each of 2^61 tasks.
 fn too_many_tasks(task_count: Int) -> never {
-  proved require task_count > 1 << 61
+  proved require task_count > claimed_task_limit()
 
   panic("a kind's total work overflowed after {task_count} tasks")
 }
@@ -395,7 +394,7 @@ pub fn Scheduler.save<Kind: Json + Key + Copy + Owned>(self) -> Text fails Canno
 }
 
 fn Scheduler.learned(self) -> Learning<Kind> fails CannotSave {
-  claim succeeds == every kind: Kind { @work_held(kind) <= 1 << 61 }
+  claim succeeds == every kind: Kind { @work_held(kind) <= claimed_work_limit() }
   claim if succeeds { @is_saved_as(result) }
   claim never panics
 
@@ -415,7 +414,7 @@ fn Scheduler.learned(self) -> Learning<Kind> fails CannotSave {
       }
     }
 
-    invariant every done: Kind { _rest.has(done) or @work_held(done) <= 1 << 61 }
+    invariant every done: Kind { _rest.has(done) or @work_held(done) <= claimed_work_limit() }
 
     record = @records[number]
     if record.histogram.total_work > max_saved_work { fail :too_much_held }

@@ -30,7 +30,7 @@ proof fn tasks_without(waiters: [Waiter]) {
 proof fn work_fits<Kind: Key + Copy + Owned>(scheduler: Scheduler<Kind>) {
   claim if scheduler.running is some(turn) {
     scheduler.records[turn.task.kind_number].histogram.total_work + turn.task.service
-      < (1 << 61) + turn.start + scheduler.next_id
+      < claimed_work_limit() + turn.start + scheduler.next_id
   }
 
   prove every record in scheduler.records { record.finished.sum() >= 0 }
@@ -45,7 +45,7 @@ pub fn restart<Kind: Key + Copy + Owned>(
   claim never fails BadLearning(_)
 
   // Only a kind that holds more than 2^61 of work stops it from being saved.
-  claim succeeds == every kind: Kind { before.work_held(kind) <= 1 << 61 }
+  claim succeeds == every kind: Kind { before.work_held(kind) <= claimed_work_limit() }
 
   // No task is lost or invented, and they'll be forgotten in the same order.
   claim if succeeds {
