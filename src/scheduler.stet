@@ -1,6 +1,7 @@
-// Decides which task runs next on one server, and learns from the tasks that finish.
+// Decides which task runs next on one server, and learns from the tasks that finish. The main rule
+// is `is_next`, which follows the type. This file takes turns, and its parts save and start again.
 
-part proofs/scheduler
+part scheduler/saving, scheduler/starting, proofs/scheduler, proofs/restarts
 
 import json { Json }
 import ./histogram { Bin, Histogram, bins_give_counts }
@@ -71,6 +72,49 @@ pub type Scheduler<Kind: Key + Copy + Owned> {
     @waiting_limit == old @waiting_limit and @memory == old @memory
   }
 
+// The main rule, that the task at this place in the line is the one to run. Ties go to the front.
+spec fn Scheduler.is_next(self, at: Int, now: Int) -> Bool {
+  opaque
+
+  ready = @ready()
+  if not 0 <= at < ready.size { return false }
+  if any task in ready { now - task.ready_since > @waiting_limit } {
+    return at == 0 and every task in ready { ready[at].ready_since <= task.ready_since }
+  }
+
+  every place, task in ready {
+    @index_of(ready[at]) is some(chosen)
+      and @index_of(task) is some(other)
+      and not other.beats(chosen)
+      and if place < at { chosen.beats(other) }
+  }
+}
+
+spec fn Scheduler.index_of(self, task: Task) -> Index? {
+  if task.kind_number < @records.size and 0 <= task.service <= max_ticks {
+    @records[task.kind_number].table.at(task.service)
+  } else {
+    none
+  }
+}
+
+// The waiting tasks, from the front of the line to the back.
+spec fn Scheduler.ready(self) -> List<Task> { tasks_of(@line.waiters()) }
+
+spec fn tasks_of(waiters: [Waiter]) -> List<Task> {
+  opaque
+
+  claim result.size == waiters.size and every at, task in result { task == waiters[at].task }
+
+  waiters.map(waiter => waiter.task)
+}
+
+spec fn is_known(task: Task, kind_count: Int, next_id: Int, latest: Int) -> Bool {
+  0 <= task.id < next_id
+    and task.kind_number < kind_count
+    and 0 <= task.service <= task.ready_since <= latest
+}
+
 // A task that has gone more than `waiting_limit` ticks without a turn goes ahead of the indexes.
 // With a memory, a kind's histogram holds only that many of its tasks, the last to finish.
 pub fn Scheduler.new(waiting_limit: Ticks, memory: Memory? = none) -> Scheduler<Kind> {
@@ -87,80 +131,6 @@ pub fn Scheduler.new(waiting_limit: Ticks, memory: Memory? = none) -> Scheduler<
     latest: 0,
     next_id: 0,
   }
-}
-
-// Starts a new scheduler from what `save` returned, in this run or an earlier one. With a memory,
-// it keeps that many of each kind's newest tasks. The scale applies to the saved sizes alone.
-pub fn Scheduler.from_saved<Kind: Json + Key + Copy + Owned>(
-  saved: [u8],
-  waiting_limit: Ticks,
-  memory: Memory? = none,
-  scale: Scale = unscaled,
-) -> Scheduler<Kind> fails BadLearning {
-  claim if succeeds { result.is_new(waiting_limit, memory) }
-
-  Scheduler.from_learning(learning.decode<Kind>(saved), waiting_limit, memory, scale)
-}
-
-fn Scheduler.from_learning(
-  learned: Learning<Kind>,
-  waiting_limit: Ticks,
-  memory: Memory?,
-  scale: Scale,
-) -> Scheduler<Kind> fails BadLearning {
-  claim succeeds == learned.suits(memory, scale)
-  claim if succeeds {
-    result.is_new(waiting_limit, memory) and result.starts_from(learned, scale)
-  }
-
-  claim never panics
-
-  var scheduler = Scheduler<Kind>.new(waiting_limit, memory)
-  match learned {
-    :in_order(kinds) => for kind, sizes in kinds {
-      invariant scheduler.is_new(waiting_limit, memory)
-      invariant every done: Kind {
-        if kinds.get(done) is some(saved) and not _rest.has(done) {
-          sizes_suit(saved, memory, scale)
-            and scheduler.record_of(done) is some(record)
-            and record.starts_from(saved, scale)
-        } else {
-          scheduler.record_of(done) is none
-        }
-      }
-
-      scheduler.add_kind(kind, Record.from_sizes(sizes, memory, scale))
-    }
-    :counted(_) if memory is not none => fail :no_order
-    :counted(kinds) => for kind, bins in kinds {
-      invariant scheduler.is_new(waiting_limit, memory)
-      invariant every done: Kind {
-        if kinds.get(done) is some(saved) and not _rest.has(done) {
-          bins_suit(saved, scale)
-            and scheduler.record_of(done) is some(record)
-            and record.starts_from_bins(saved, scale)
-        } else {
-          scheduler.record_of(done) is none
-        }
-      }
-
-      scheduler.add_kind(kind, Record.from_bins(bins, scale))
-    }
-  }
-
-  scheduler
-}
-
-fn Scheduler.add_kind(edit self, kind: Kind, take record: Record) {
-  proved require @is_new(@waiting_limit, @memory) and record.is_new(@memory)
-  proved require @record_of(kind) is none
-  claim @is_new(@waiting_limit, @memory) and identical(@record_of(kind), some(old record))
-  claim every other: Kind {
-    other == kind or identical(@record_of(other), (old self).record_of(other))
-  }
-
-  @kind_numbers[kind] = @records.size
-  @records.push(record)
 }
 
 // Adds a ready task, and returns its id. Ids count up from 0.
@@ -344,6 +314,8 @@ pub fn Scheduler.finish(edit self, now: Ticks) fails Misuse {
   }
 }
 
+spec fn size_at_end(turn: Turn, now: Int) -> Int { max(turn.task.service + now - turn.start, 1) }
+
 fn too_many_tasks(task_count: Int) -> never {
   proved require task_count > claimed_task_limit()
 
@@ -387,50 +359,6 @@ pub fn Scheduler.ready_count(self) -> Size {
   @line.size
 }
 
-// Returns what's been learned, as JSON for a file. It has nothing of unfinished tasks. It fails if
-// `from_saved` couldn't get the same tasks back from that, under the same kinds.
-pub fn Scheduler.save<Kind: Json + Key + Copy + Owned>(self) -> Text fails CannotSave {
-  learning.encode(@learned())
-}
-
-fn Scheduler.learned(self) -> Learning<Kind> fails CannotSave {
-  claim succeeds == every kind: Kind { @work_held(kind) <= claimed_work_limit() }
-  claim if succeeds { @is_saved_as(result) }
-  claim never panics
-
-  var sizes = Map<Kind, List<Int>>(), bins = Map<Kind, List<Bin>>()
-  for kind, number in @kind_numbers {
-    invariant every done: Kind {
-      if @record_of(done) is some(record)
-          and record.histogram.task_count > 0
-          and not _rest.has(done) {
-        if @memory is none {
-          bins.get(done) is some(saved) and record.is_counted_by(saved)
-        } else {
-          sizes.get(done) is some(saved) and saved == record.order.items()
-        }
-      } else {
-        not sizes.has(done) and not bins.has(done)
-      }
-    }
-
-    invariant every done: Kind { _rest.has(done) or @work_held(done) <= claimed_work_limit() }
-
-    record = @records[number]
-    if record.histogram.total_work > max_saved_work { fail :too_much_held }
-
-    // A kind is left out until one of its tasks has finished.
-    if record.histogram.task_count == 0 { continue }
-    if @memory is none {
-      bins[kind] = record.histogram.bins()
-    } else {
-      sizes[kind] = record.order.map(size => size)
-    }
-  }
-
-  if @memory is none { :counted(bins) } else { :in_order(sizes) }
-}
-
 fn Scheduler.move_clock(edit self, now: Ticks) {
   if now < @latest { fail Misuse.clock_went_back }
   @latest = now
@@ -448,104 +376,6 @@ fn make_ready(edit line: Line, records: [Record], task: Task) {
   line.join(task, records[task.kind_number].table.at(task.service))
 }
 
-spec fn size_at_end(turn: Turn, now: Int) -> Int { max(turn.task.service + now - turn.start, 1) }
-
 spec fn Scheduler.record_of(self, kind: Kind) -> Record? {
   @records.get(try @kind_numbers.get(kind))
-}
-
-spec fn Scheduler.work_held(self, kind: Kind) -> Int {
-  if @record_of(kind) is some(record) { record.histogram.total_work } else { 0 }
-}
-
-// It has these settings and no tasks, its clock and ids are at 0, and every table is fresh.
-spec fn Scheduler.is_new(self, waiting_limit: Int, memory: Memory?) -> Bool {
-  @waiting_limit == waiting_limit
-    and @memory == memory
-    and @latest == 0
-    and @next_id == 0
-    and @ready().size == 0
-    and @running is none
-    and every record in @records { record.is_new(memory) }
-}
-
-// It has just the saved kinds, each with its saved tasks, or the newest that its memory allows, at
-// their scaled sizes.
-spec fn Scheduler.starts_from(self, learned: Learning<Kind>, scale: Scale) -> Bool {
-  every kind: Kind {
-    record = @record_of(kind)
-    match learned {
-      :in_order(kinds) => if kinds.get(kind) is some(sizes) {
-        record is some(found) and found.starts_from(sizes, scale)
-      } else {
-        record is none
-      }
-      :counted(kinds) => if kinds.get(kind) is some(bins) {
-        record is some(found) and found.starts_from_bins(bins, scale)
-      } else {
-        record is none
-      }
-    }
-  }
-}
-
-// The learning has just the kinds that have tasks held, with those tasks, in order if there's a
-// memory.
-spec fn Scheduler.is_saved_as(self, learned: Learning<Kind>) -> Bool {
-  (learned is :in_order(_)) == (@memory is not none) and every kind: Kind {
-    if @record_of(kind) is some(record) and record.histogram.task_count > 0 {
-      match learned {
-        :in_order(kinds) => kinds.get(kind) is some(sizes) and sizes == record.order.items()
-        :counted(kinds) => kinds.get(kind) is some(bins) and record.is_counted_by(bins)
-      }
-    } else {
-      match learned {
-        :in_order(kinds) => not kinds.has(kind)
-        :counted(kinds) => not kinds.has(kind)
-      }
-    }
-  }
-}
-
-// The waiting tasks, from the front of the line to the back.
-spec fn Scheduler.ready(self) -> List<Task> { tasks_of(@line.waiters()) }
-
-spec fn tasks_of(waiters: [Waiter]) -> List<Task> {
-  opaque
-
-  claim result.size == waiters.size and every at, task in result { task == waiters[at].task }
-
-  waiters.map(waiter => waiter.task)
-}
-
-spec fn Scheduler.index_of(self, task: Task) -> Index? {
-  if task.kind_number < @records.size and 0 <= task.service <= max_ticks {
-    @records[task.kind_number].table.at(task.service)
-  } else {
-    none
-  }
-}
-
-// The main rule, that the task at this place in the line is the one to run. Ties go to the front.
-spec fn Scheduler.is_next(self, at: Int, now: Int) -> Bool {
-  opaque
-
-  ready = @ready()
-  if not 0 <= at < ready.size { return false }
-  if any task in ready { now - task.ready_since > @waiting_limit } {
-    return at == 0 and every task in ready { ready[at].ready_since <= task.ready_since }
-  }
-
-  every place, task in ready {
-    @index_of(ready[at]) is some(chosen)
-      and @index_of(task) is some(other)
-      and not other.beats(chosen)
-      and if place < at { chosen.beats(other) }
-  }
-}
-
-spec fn is_known(task: Task, kind_count: Int, next_id: Int, latest: Int) -> Bool {
-  0 <= task.id < next_id
-    and task.kind_number < kind_count
-    and 0 <= task.service <= task.ready_since <= latest
 }

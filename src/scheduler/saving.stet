@@ -1,0 +1,69 @@
+// Saves what a scheduler has learned.
+
+part of scheduler
+
+// Returns what's been learned, as JSON for a file. It has nothing of unfinished tasks. It fails if
+// `from_saved` couldn't get the same tasks back from that, under the same kinds.
+pub fn Scheduler.save<Kind: Json + Key + Copy + Owned>(self) -> Text fails CannotSave {
+  learning.encode(@learned())
+}
+
+// The learning has just the kinds that have tasks held, with those tasks, in order if there's a
+// memory.
+spec fn Scheduler.is_saved_as(self, learned: Learning<Kind>) -> Bool {
+  (learned is :in_order(_)) == (@memory is not none) and every kind: Kind {
+    if @record_of(kind) is some(record) and record.histogram.task_count > 0 {
+      match learned {
+        :in_order(kinds) => kinds.get(kind) is some(sizes) and sizes == record.order.items()
+        :counted(kinds) => kinds.get(kind) is some(bins) and record.is_counted_by(bins)
+      }
+    } else {
+      match learned {
+        :in_order(kinds) => not kinds.has(kind)
+        :counted(kinds) => not kinds.has(kind)
+      }
+    }
+  }
+}
+
+spec fn Scheduler.work_held(self, kind: Kind) -> Int {
+  if @record_of(kind) is some(record) { record.histogram.total_work } else { 0 }
+}
+
+fn Scheduler.learned(self) -> Learning<Kind> fails CannotSave {
+  claim succeeds == every kind: Kind { @work_held(kind) <= claimed_work_limit() }
+  claim if succeeds { @is_saved_as(result) }
+  claim never panics
+
+  var sizes = Map<Kind, List<Int>>(), bins = Map<Kind, List<Bin>>()
+  for kind, number in @kind_numbers {
+    invariant every done: Kind {
+      if @record_of(done) is some(record)
+          and record.histogram.task_count > 0
+          and not _rest.has(done) {
+        if @memory is none {
+          bins.get(done) is some(saved) and record.is_counted_by(saved)
+        } else {
+          sizes.get(done) is some(saved) and saved == record.order.items()
+        }
+      } else {
+        not sizes.has(done) and not bins.has(done)
+      }
+    }
+
+    invariant every done: Kind { _rest.has(done) or @work_held(done) <= claimed_work_limit() }
+
+    record = @records[number]
+    if record.histogram.total_work > max_saved_work { fail :too_much_held }
+
+    // A kind is left out until one of its tasks has finished.
+    if record.histogram.task_count == 0 { continue }
+    if @memory is none {
+      bins[kind] = record.histogram.bins()
+    } else {
+      sizes[kind] = record.order.map(size => size)
+    }
+  }
+
+  if @memory is none { :counted(bins) } else { :in_order(sizes) }
+}
