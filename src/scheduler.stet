@@ -178,17 +178,12 @@ pub fn Scheduler.dispatch(edit self, now: Ticks) -> Int? fails Misuse {
   claim fails == (old @running is not none or now < old @latest)
   claim if fails { identical(self, old self) }
 
-  // The server doesn't idle while there's a task at the front of the line, and that task runs if
-  // it has passed the limit.
-  claim if succeeds and (old @line).longest_waiter() is some(first) {
-    result is some(id) and if now > first.ready_since + @waiting_limit { id == first.id }
-  }
-
   claim if succeeds and result is some(id) {
     @running is some(turn) and turn.task.id == id and turn.start == now
   }
 
-  // The task that the main rule picks leaves the line to run, and the rest stay as they were.
+  // The server doesn't idle while a task is ready. The one that the main rule picks leaves the line
+  // to run, and the rest stay as they were.
   spec before = (old self).ready()
   claim if succeeds { (result is none) == (before.size == 0) and @latest == now }
   claim if succeeds and result is none { @ready() == before and @running is none }
