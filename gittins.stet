@@ -8,16 +8,16 @@ import ./src/comparison
 import ./src/histogram
 import ./src/index
 import ./src/index_table
-import ./src/learning
 import ./src/limits
+import ./src/refusals
 import ./src/scale { unscaled }
 import ./src/scheduler
 import ./src/simulation
 
 pub type Scheduler<Kind: Key + Copy + Owned> = scheduler.Scheduler<Kind>
-pub type Misuse = scheduler.Misuse
-pub type BadLearning = learning.BadLearning
-pub type CannotSave = learning.CannotSave
+pub type Misuse = refusals.Misuse
+pub type BadLearning = refusals.BadLearning
+pub type CannotSave = refusals.CannotSave
 pub type Scale = scale.Scale
 
 pub type Ticks = limits.Ticks

@@ -1,7 +1,7 @@
 // What the tests of a memory, of saving and of scales share.
 
-import ./learning { BadLearning }
 import ./limits { Memory, max_ticks }
+import ./refusals { BadLearning }
 import ./scale { Scale, unscaled }
 import ./scheduler { Scheduler }
 

@@ -3,10 +3,11 @@
 import ./histogram { Bin, Histogram, TooMuchWork, count_in }
 import ./index_table { IndexTable }
 import ./learning {
-  BadLearning, are_sound_bins, are_sound_sizes, bins_suit, check_bins, check_sizes, scale_bins,
-  scale_sizes, sizes_suit,
+  are_sound_bins, are_sound_sizes, bins_suit, check_bins, check_sizes, scale_bins, scale_sizes,
+  sizes_suit,
 }
 import ./limits { Memory, claimed_work_limit }
+import ./refusals { BadLearning }
 import ./scale { Scale }
 
 // A table is rebuilt when the new tasks number one for every this many that it was built from.

@@ -6,24 +6,12 @@ part scheduler/saving, scheduler/starting, proofs/scheduler, proofs/restarts
 import json { Json }
 import ./histogram { Bin, Histogram, bins_give_counts }
 import ./index { Index }
-import ./learning { BadLearning, CannotSave, Learning, bins_suit, sizes_suit }
+import ./learning { Learning, bins_suit, sizes_suit }
 import ./limits { Memory, Ticks, claimed_task_limit, claimed_work_limit, max_saved_work, max_ticks }
 import ./line { Line, Task, Waiter, is_first_highest }
 import ./record { Record }
+import ./refusals { BadLearning, CannotSave, Misuse }
 import ./scale { Scale, unscaled }
-
-// Why a call was refused. A refused call changes nothing.
-pub type Misuse = clock_went_back | already_running | nothing_running
-
-Misuse is Shown {
-  fn text(self) -> Text {
-    match self {
-      :clock_went_back => "the time is earlier than in an earlier call"
-      :already_running => "the running task has to be preempted or finished first"
-      :nothing_running => "no task is running"
-    }
-  }
-}
 
 type Turn { task: Task, start: Ticks }
 
