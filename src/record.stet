@@ -14,14 +14,14 @@ import ./scale { Scale }
 const relearn_share = 16
 
 // With a memory, `order` has the histogram's sizes, oldest first. The table was built from
-// `learned_count` tasks, and `new_count` have finished since. Only proofs see the last two fields,
-// which are the sizes that it held at the start, if those had an order, and every size since.
+// `table_task_count` tasks, and `new_count` have finished since. Only proofs see the last two
+// fields, which are the sizes that it started with, if those had an order, and every size since.
 pub type Record {
   pub readonly memory: Memory?,
   pub readonly histogram: Histogram,
   pub readonly order: Deque<Int>,
   pub readonly table: IndexTable,
-  pub readonly learned_count: Int,
+  pub readonly table_task_count: Int,
   pub readonly new_count: Int,
   pub readonly inherited: ProofOnly<List<Int>>,
   pub readonly finished: ProofOnly<List<Int>>,
@@ -34,15 +34,15 @@ pub type Record {
   }
   claim every size in @order.items() { size >= 1 }
   // The table is built from the kind's own tasks, and those since are under a sixteenth as many.
-  claim @table.bins.sum(bin => bin.count) == @learned_count
+  claim @table.bins.sum(bin => bin.count) == @table_task_count
   claim 0 <= @new_count <= @finished.size
-  claim @histogram.task_count == 0 or 16 * @new_count < @learned_count
+  claim @histogram.task_count == 0 or 16 * @new_count < @table_task_count
   claim if @memory is some(memory) {
     then = newest(@inherited + @finished[..@finished.size - @new_count], memory)
-    @learned_count == then.size
+    @table_task_count == then.size
       and every bin in @table.bins { bin.count == then.count_of(bin.size) }
   } else {
-    @learned_count + @new_count == @histogram.task_count
+    @table_task_count + @new_count == @histogram.task_count
       and every bin in @table.bins { bin.count <= @histogram.count(bin.size) }
   }
   // Its work from earlier runs is within the limit on saved work.
@@ -126,7 +126,7 @@ fn Record.start(
   Record {
     memory,
     table: IndexTable(histogram),
-    learned_count: histogram.task_count,
+    table_task_count: histogram.task_count,
     histogram,
     order,
     new_count: 0,
@@ -148,11 +148,14 @@ pub fn Record.learn(edit self, size: Int) -> Bool fails TooMuchWork {
     }
   }
 
-  claim if succeeds { result == (16 * (old @new_count + 1) >= old @learned_count) }
+  claim if succeeds {
+    result == (16 * (old @new_count + 1) >= old @table_task_count)
+  }
+
   claim if succeeds and result { @is_fresh() }
   claim if succeeds and not result {
     identical(@table, old @table)
-      and @learned_count == old @learned_count
+      and @table_task_count == old @table_task_count
       and @new_count == old @new_count + 1
   }
 
@@ -174,10 +177,10 @@ pub fn Record.learn(edit self, size: Int) -> Bool fails TooMuchWork {
   }
 
   @new_count += 1
-  if @new_count < @learned_count.ceil_div(relearn_share) { return false }
+  if @new_count < @table_task_count.ceil_div(relearn_share) { return false }
 
   @table = IndexTable(@histogram)
-  @learned_count = @histogram.task_count
+  @table_task_count = @histogram.task_count
   @new_count = 0
   true
 }
@@ -189,7 +192,9 @@ pub spec fn Record.forgets_next(self, size: Int) -> Bool {
 
 // The table is built from the whole histogram, as it is now.
 pub spec fn Record.is_fresh(self) -> Bool {
-  @histogram.has_bins(@table.bins) and @learned_count == @histogram.task_count and @new_count == 0
+  @histogram.has_bins(@table.bins)
+    and @table_task_count == @histogram.task_count
+    and @new_count == 0
 }
 
 // It has this memory and a fresh table, and none of its tasks are from this run.

@@ -272,11 +272,11 @@ pub fn Scheduler.finish(edit self, now: Ticks) fails Misuse {
       record = @records[number]
       if number != turn.task.kind_number {
         identical(record, before)
-      } else if 16 * (before.new_count + 1) >= before.learned_count {
+      } else if 16 * (before.new_count + 1) >= before.table_task_count {
         record.is_fresh()
       } else {
         identical(record.table, before.table)
-          and record.learned_count == before.learned_count
+          and record.table_task_count == before.table_task_count
           and record.new_count == before.new_count + 1
       }
     }

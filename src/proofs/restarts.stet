@@ -21,7 +21,7 @@ pub fn restart<Kind: Key + Copy + Owned>(
     }
   }
 
-  learned = before.learned()
+  learned = before.to_learning()
   after = Scheduler.from_learning(learned, waiting_limit, before.memory, unscaled)
   prove every kind: Kind {
     every size: Int { count_of(after, kind, size) == count_of(before, kind, size) }

@@ -5,7 +5,7 @@ part of scheduler
 // Returns what's been learned, as JSON for a file. It has nothing of unfinished tasks. It fails if
 // `from_saved` couldn't get the same tasks back from that, under the same kinds.
 pub fn Scheduler.save<Kind: Json + Key + Copy + Owned>(self) -> Text fails CannotSave {
-  learning.encode(@learned())
+  learning.encode(@to_learning())
 }
 
 // The learning has just the kinds that have tasks held, with those tasks, in order if there's a
@@ -30,7 +30,7 @@ spec fn Scheduler.work_held(self, kind: Kind) -> Int {
   if @record_of(kind) is some(record) { record.histogram.total_work } else { 0 }
 }
 
-fn Scheduler.learned(self) -> Learning<Kind> fails CannotSave {
+fn Scheduler.to_learning(self) -> Learning<Kind> fails CannotSave {
   claim succeeds == every kind: Kind { @work_held(kind) <= claimed_work_limit() }
   claim if succeeds { @is_saved_as(result) }
   claim never panics
