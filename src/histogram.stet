@@ -29,6 +29,21 @@ pub fn Histogram.new() -> Histogram {
   Histogram { counts: Map(), task_count: 0, total_work: 0 }
 }
 
+internal fn Histogram.from_sizes(sizes: [Int]) -> Histogram {
+  proved require (every size in sizes { size >= 1 }) and sizes.sum() <= Int.max_value()
+  claim result.holds(sizes)
+  claim never panics
+
+  var histogram = Histogram.new()
+  for at, size in sizes {
+    invariant histogram.holds(sizes[..at])
+
+    histogram.add(size) catch _ { panic("the sizes' total was checked") }
+  }
+
+  histogram
+}
+
 internal fn Histogram.from_bins(bins: [Bin]) -> Histogram {
   proved require are_in_order(bins) and bins.sum(bin => bin.size * bin.count) <= Int.max_value()
   claim result.has_bins(bins) and result.total_work == bins.sum(bin => bin.size * bin.count)

@@ -394,10 +394,10 @@ fn expect_refused_or_safe(saved: [u8], memory: Memory?) {
 }
 
 test "any sizes and counts are refused or safe" (sizes: List<Int>, bins: List<Bin>) {
-  in_order: Learning<Text> = :in_order(Map.of_pairs([("a", sizes)]))
-  for memory in [1, 2, max_ticks] { expect_refused_or_safe(encode(in_order), memory) }
-  counted: Learning<Text> = :counted(Map.of_pairs([("a", bins)]))
-  expect_refused_or_safe(encode(counted), none)
+  in_order = Learning<Text>.new(has_order: true, Map.of_pairs([("a", SavedTasks.sizes(sizes))]))
+  for memory in [1, 2, max_ticks] { expect_refused_or_safe(in_order.encode(), memory) }
+  counted = Learning<Text>.new(has_order: false, Map.of_pairs([("a", SavedTasks.bins(bins))]))
+  expect_refused_or_safe(counted.encode(), none)
 }
 
 test "a file with any one byte changed is refused or safe" {

@@ -1,14 +1,11 @@
 // What's been learned about one kind of task.
 
-import ./histogram { Bin, Histogram, TooMuchWork, count_in }
+import ./histogram { Histogram, TooMuchWork }
 import ./index_table { IndexTable }
-import ./learning {
-  are_sound_bins, are_sound_sizes, bins_suit, check_bins, check_sizes, scale_bins, scale_sizes,
-  sizes_suit,
-}
 import ./limits { Memory, claimed_work_limit }
 import ./refusals { BadLearning }
-import ./scale { Scale }
+import ./saved_tasks { SavedTasks, newest }
+import ./scale { Scale, unscaled }
 
 // A table is rebuilt when the new tasks number one for every this many that it was built from.
 const relearn_share = 16
@@ -49,78 +46,47 @@ pub type Record {
   claim @histogram.total_work <= claimed_work_limit() + @finished.sum()
   claim every size in @finished { size >= 1 }
 
-// The last `count` sizes, or all of them if there are fewer.
-pub spec fn newest(sizes: [Int], count: Int) -> [Int] {
-  if 0 <= count < sizes.size { sizes[sizes.size - count..] } else { sizes }
-}
-
+// Starts with no tasks.
 pub fn Record.new(memory: Memory?) -> Record {
   claim result.is_new(memory) and result.inherited.size == 0 and result.histogram.holds([])
 
-  Record.start(memory, Histogram.new(), Deque(), proof_only([]))
-}
-
-// Starts from saved sizes, oldest first, and keeps as many of the newest as the memory allows. Only
-// those are scaled, so one that's dropped can't make a scale too large.
-pub fn Record.from_sizes(sizes: [Int], memory: Memory?, scale: Scale) -> Record fails BadLearning {
-  claim succeeds == sizes_suit(sizes, memory, scale)
-  claim if succeeds { result.is_new(memory) and result.starts_from(sizes, scale) }
-  claim never panics
-
-  check_sizes(sizes)
-  kept = sizes.last_items(memory else sizes.size)
-  if scale.is_one() { return Record.from_kept(kept, memory) }  // This only saves time.
-  Record.from_kept(scale_sizes(kept, scale), memory)
-}
-
-fn Record.from_kept(kept: [Int], memory: Memory?) -> Record {
-  proved require are_sound_sizes(kept) and kept.size <= (memory else kept.size)
-  claim result.is_new(memory) and result.inherited == kept and result.histogram.holds(kept)
-  claim never panics
-
-  var histogram = Histogram.new()
-  for at, size in kept {
-    invariant histogram.holds(kept[..at])
-
-    histogram.add(size) catch _ { panic("the sizes' total was checked") }
+  histogram = Histogram.new()
+  Record {
+    memory,
+    table: IndexTable(histogram),
+    table_task_count: 0,
+    histogram,
+    order: Deque(),
+    new_count: 0,
+    inherited: proof_only([]),
+    finished: proof_only([]),
   }
-
-  order = if memory is none { Deque<Int>() } else { Deque.of(copy kept) }
-  Record.start(memory, histogram, order, proof_only(kept))
 }
 
-// Starts from saved bins. They have no order, so there can't be a memory.
-pub fn Record.from_bins(bins: [Bin], scale: Scale) -> Record fails BadLearning {
-  claim succeeds == bins_suit(bins, scale)
-  claim if succeeds { result.is_new(none) and result.starts_from_bins(bins, scale) }
+// Starts from tasks that were read from a file, and so have to be checked. Bins have no order to
+// forget tasks in, so with those there can't be a memory.
+pub fn Record.from_saved(tasks: SavedTasks, memory: Memory?, scale: Scale) -> Record
+    fails BadLearning {
+  require memory is none or tasks is :sizes(_)
+  claim succeeds == (tasks.are_valid() and tasks.scaled_work(memory, scale) <= claimed_work_limit())
+  claim if succeeds { result.is_new(memory) and result.starts_from(tasks, scale) }
   claim never panics
 
-  check_bins(bins)
-  if scale.is_one() { return Record.from_sound_bins(bins) }  // This only saves time.
-  Record.from_sound_bins(scale_bins(bins, scale))
+  tasks.check()
+  if scale.is_one() { return Record.holding(tasks, memory) }  // This only saves time.
+  Record.holding(tasks.scaled(memory, scale), memory)
 }
 
-fn Record.from_sound_bins(bins: [Bin]) -> Record {
-  proved require are_sound_bins(bins)
-  claim result.is_new(none)
-  claim every size: Int { result.histogram.count(size) == count_in(bins, size) }
+// Builds a record of tasks that are known to be valid, or of the newest that the memory allows.
+fn Record.holding(tasks: SavedTasks, memory: Memory?) -> Record {
+  proved require tasks.are_valid() and (memory is none or tasks is :sizes(_))
+  claim result.is_new(memory) and result.starts_from(tasks, unscaled)
   claim never panics
 
-  Record.start(none, Histogram.from_bins(bins), Deque(), proof_only([]))
-}
-
-fn Record.start(
-  memory: Memory?,
-  take histogram: Histogram,
-  take order: Deque<Int>,
-  inherited: ProofOnly<List<Int>>,
-) -> Record {
-  proved require histogram.total_work <= claimed_work_limit()
-  proved require every size in order.items() { size >= 1 }
-  proved require if memory is some(most) {
-    order.items() == newest(inherited, most) and histogram.holds(order.items())
-  } else {
-    order.size == 0
+  in_order = if tasks is :sizes(sizes) { sizes.last_items(memory else sizes.size) } else { [] }
+  histogram = match tasks {
+    :sizes(_) => Histogram.from_sizes(in_order)
+    :bins(bins) => Histogram.from_bins(bins)
   }
 
   Record {
@@ -128,11 +94,17 @@ fn Record.start(
     table: IndexTable(histogram),
     table_task_count: histogram.task_count,
     histogram,
-    order,
+    order: if memory is none { Deque() } else { Deque.of(copy in_order) },
     new_count: 0,
-    inherited,
+    inherited: proof_only(in_order),
     finished: proof_only([]),
   }
+}
+
+pub fn Record.to_saved(self) -> SavedTasks {
+  claim @is_saved_as(result)
+
+  if @memory is none { :bins(@histogram.bins()) } else { :sizes(@order.map(size => size)) }
 }
 
 // Counts a task that finished after `size` ticks. Returns true if that rebuilt the table.
@@ -202,16 +174,21 @@ pub spec fn Record.is_new(self, memory: Memory?) -> Bool {
   @memory == memory and @is_fresh() and @finished.size == 0
 }
 
-// It holds the newest of these saved sizes that its memory allows, each at its scaled size.
-pub spec fn Record.starts_from(self, sizes: [Int], scale: Scale) -> Bool {
-  @inherited == scale.sizes(newest(sizes, @memory else sizes.size)) and @histogram.holds(@inherited)
+// It holds these saved tasks, or the newest that its memory allows, each at its scaled size.
+pub spec fn Record.starts_from(self, tasks: SavedTasks, scale: Scale) -> Bool {
+  match tasks {
+    :sizes(sizes) => @inherited == scale.sizes(newest(sizes, @memory else sizes.size))
+      and @histogram.holds(@inherited)
+    :bins(bins) => every size: Int { @histogram.count(size) == scale.count(bins, size) }
+  }
 }
 
-// It holds the tasks in these saved bins, each at its scaled size.
-pub spec fn Record.starts_from_bins(self, bins: [Bin], scale: Scale) -> Bool {
-  every size: Int { @histogram.count(size) == scale.count(bins, size) }
-}
-
-pub spec fn Record.is_counted_by(self, bins: [Bin]) -> Bool {
-  @histogram.has_bins(bins) and bins.sum(bin => bin.size * bin.count) == @histogram.total_work
+// These are just the tasks that it holds, and they're in order if it has a memory.
+pub spec fn Record.is_saved_as(self, tasks: SavedTasks) -> Bool {
+  match tasks {
+    :sizes(sizes) => @memory is not none and sizes == @order.items()
+    :bins(bins) => @memory is none
+      and @histogram.has_bins(bins)
+      and bins.sum(bin => bin.size * bin.count) == @histogram.total_work
+  }
 }

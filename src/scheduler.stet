@@ -4,13 +4,14 @@
 part scheduler/saving, scheduler/starting, proofs/scheduler, proofs/restarts
 
 import json { Json }
-import ./histogram { Bin, Histogram, bins_give_counts }
+import ./histogram { Histogram, bins_give_counts }
 import ./index { Index }
-import ./learning { Learning, bins_suit, sizes_suit }
+import ./learning { Learning }
 import ./limits { Memory, Ticks, claimed_task_limit, claimed_work_limit, max_saved_work, max_ticks }
 import ./line { Line, Task, Waiter, is_first_highest }
 import ./record { Record }
 import ./refusals { BadLearning, CannotSave, Misuse }
+import ./saved_tasks { SavedTasks }
 import ./scale { Scale, unscaled }
 
 type Turn { task: Task, start: Ticks }

@@ -21,12 +21,12 @@ pub fn restart<Kind: Key + Copy + Owned>(
     }
   }
 
-  learned = before.to_learning()
-  after = Scheduler.from_learning(learned, waiting_limit, before.memory, unscaled)
+  learning = before.to_learning()
+  after = Scheduler.from_learning(learning, waiting_limit, before.memory, unscaled)
   prove every kind: Kind {
     every size: Int { count_of(after, kind, size) == count_of(before, kind, size) }
   } by {
-    same_counts(before, learned, after, kind)
+    same_counts(before, learning, after, kind)
   }
 
   after
@@ -34,12 +34,12 @@ pub fn restart<Kind: Key + Copy + Owned>(
 
 proof fn same_counts<Kind: Key + Copy + Owned>(
   before: Scheduler<Kind>,
-  learned: Learning<Kind>,
+  learning: Learning<Kind>,
   after: Scheduler<Kind>,
   kind: Kind,
 ) {
-  require before.is_saved_as(learned),
-    after.starts_from(learned, unscaled),
+  require before.is_saved_as(learning),
+    after.starts_from(learning, unscaled),
     after.memory == before.memory
   claim every size: Int { count_of(after, kind, size) == count_of(before, kind, size) }
 
@@ -47,9 +47,7 @@ proof fn same_counts<Kind: Key + Copy + Owned>(
     if record.histogram.task_count == 0 {
       prove every size: Int { record.histogram.count(size) == 0 }
     } else if after.record_of(kind) is some(restarted) {
-      if learned is :counted(kinds) and kinds.get(kind) is some(bins) {
-        bins_give_counts(record.histogram, bins)
-      }
+      if learning.kinds.get(kind) is some(:bins(bins)) { bins_give_counts(record.histogram, bins) }
 
       prove every size: Int {
         record.histogram.count(size) == restarted.histogram.count(size)
@@ -60,7 +58,7 @@ proof fn same_counts<Kind: Key + Copy + Owned>(
 
 // Starts from the same learning with no scale and then with one.
 pub fn start_both_ways<Kind: Key + Copy + Owned>(
-  learned: Learning<Kind>,
+  learning: Learning<Kind>,
   waiting_limit: Ticks,
   memory: Memory?,
   scale: Scale,
@@ -68,8 +66,8 @@ pub fn start_both_ways<Kind: Key + Copy + Owned>(
   spec are_equal = scale.new_ticks == scale.saved_ticks
 
   // No scale lets in what's refused without one, and equal numbers refuse nothing more.
-  claim succeeds == learned.suits(memory, scale)
-  claim if are_equal { succeeds == learned.suits(memory, unscaled) }
+  claim succeeds == learning.suits(memory, scale)
+  claim if are_equal { succeeds == learning.suits(memory, unscaled) }
 
   // The same tasks will be forgotten in the same order, each at its scaled size.
   claim if succeeds {
@@ -86,8 +84,8 @@ pub fn start_both_ways<Kind: Key + Copy + Owned>(
     }
   }
 
-  as_saved = Scheduler.from_learning(learned, waiting_limit, memory, unscaled)
-  scaled = Scheduler.from_learning(learned, waiting_limit, memory, scale)
+  as_saved = Scheduler.from_learning(learning, waiting_limit, memory, unscaled)
+  scaled = Scheduler.from_learning(learning, waiting_limit, memory, scale)
   prove every kind: Kind {
     if are_equal {
       every size: Int {
@@ -95,20 +93,20 @@ pub fn start_both_ways<Kind: Key + Copy + Owned>(
       }
     }
   } by {
-    if are_equal { counts_at_one(learned, scale, as_saved, scaled, kind) }
+    if are_equal { counts_at_one(learning, scale, as_saved, scaled, kind) }
   }
 
   (as_saved, scaled)
 }
 
 proof fn counts_at_one<Kind: Key + Copy + Owned>(
-  learned: Learning<Kind>,
+  learning: Learning<Kind>,
   scale: Scale,
   as_saved: Scheduler<Kind>,
   scaled: Scheduler<Kind>,
   kind: Kind,
 ) {
-  require as_saved.starts_from(learned, unscaled), scaled.starts_from(learned, scale)
+  require as_saved.starts_from(learning, unscaled), scaled.starts_from(learning, scale)
   require scaled.memory == as_saved.memory, scale.new_ticks == scale.saved_ticks
   claim every size: Int {
     count_of(scaled, kind, size) == count_of(as_saved, kind, size)

@@ -5,23 +5,17 @@ part of scheduler
 // Returns what's been learned, as JSON for a file. It has nothing of unfinished tasks. It fails if
 // `from_saved` couldn't get the same tasks back from that, under the same kinds.
 pub fn Scheduler.save<Kind: Json + Key + Copy + Owned>(self) -> Text fails CannotSave {
-  learning.encode(@to_learning())
+  @to_learning().encode()
 }
 
 // The learning has just the kinds that have tasks held, with those tasks, in order if there's a
 // memory.
-spec fn Scheduler.is_saved_as(self, learned: Learning<Kind>) -> Bool {
-  (learned is :in_order(_)) == (@memory is not none) and every kind: Kind {
+spec fn Scheduler.is_saved_as(self, learning: Learning<Kind>) -> Bool {
+  learning.has_order == (@memory is not none) and every kind: Kind {
     if @record_of(kind) is some(record) and record.histogram.task_count > 0 {
-      match learned {
-        :in_order(kinds) => kinds.get(kind) is some(sizes) and sizes == record.order.items()
-        :counted(kinds) => kinds.get(kind) is some(bins) and record.is_counted_by(bins)
-      }
+      learning.kinds.get(kind) is some(tasks) and record.is_saved_as(tasks)
     } else {
-      match learned {
-        :in_order(kinds) => not kinds.has(kind)
-        :counted(kinds) => not kinds.has(kind)
-      }
+      not learning.kinds.has(kind)
     }
   }
 }
@@ -35,19 +29,15 @@ fn Scheduler.to_learning(self) -> Learning<Kind> fails CannotSave {
   claim if succeeds { @is_saved_as(result) }
   claim never panics
 
-  var sizes = Map<Kind, List<Int>>(), bins = Map<Kind, List<Bin>>()
+  var kinds = Map<Kind, SavedTasks>()
   for kind, number in @kind_numbers {
     invariant every done: Kind {
       if @record_of(done) is some(record)
           and record.histogram.task_count > 0
           and not _rest.has(done) {
-        if @memory is none {
-          bins.get(done) is some(saved) and record.is_counted_by(saved)
-        } else {
-          sizes.get(done) is some(saved) and saved == record.order.items()
-        }
+        kinds.get(done) is some(tasks) and record.is_saved_as(tasks)
       } else {
-        not sizes.has(done) and not bins.has(done)
+        not kinds.has(done)
       }
     }
 
@@ -57,13 +47,8 @@ fn Scheduler.to_learning(self) -> Learning<Kind> fails CannotSave {
     if record.histogram.total_work > max_saved_work { fail :too_much_held }
 
     // A kind is left out until one of its tasks has finished.
-    if record.histogram.task_count == 0 { continue }
-    if @memory is none {
-      bins[kind] = record.histogram.bins()
-    } else {
-      sizes[kind] = record.order.map(size => size)
-    }
+    if record.histogram.task_count > 0 { kinds[kind] = record.to_saved() }
   }
 
-  if @memory is none { :counted(bins) } else { :in_order(sizes) }
+  Learning.new(has_order: @memory is not none, kinds)
 }

@@ -1,4 +1,5 @@
-// Starts a scheduler from saved learning.
+// Starts a scheduler from saved learning. `Learning.decode` reads the JSON, and then
+// `Record.from_saved` makes each kind's record.
 
 part of scheduler
 
@@ -12,7 +13,7 @@ pub fn Scheduler.from_saved<Kind: Json + Key + Copy + Owned>(
 ) -> Scheduler<Kind> fails BadLearning {
   claim if succeeds { result.is_new(waiting_limit, memory) }
 
-  Scheduler.from_learning(learning.decode<Kind>(saved), waiting_limit, memory, scale)
+  Scheduler.from_learning(Learning<Kind>.decode(saved), waiting_limit, memory, scale)
 }
 
 // It has these settings and no tasks, its clock and ids are at 0, and every table is fresh.
@@ -26,70 +27,47 @@ spec fn Scheduler.is_new(self, waiting_limit: Int, memory: Memory?) -> Bool {
     and every record in @records { record.is_new(memory) }
 }
 
-// It has just the saved kinds, each with its saved tasks, or the newest that its memory allows, at
-// their scaled sizes.
-spec fn Scheduler.starts_from(self, learned: Learning<Kind>, scale: Scale) -> Bool {
+// It has just the saved kinds, and each one's record starts from its saved tasks.
+spec fn Scheduler.starts_from(self, learning: Learning<Kind>, scale: Scale) -> Bool {
   every kind: Kind {
-    record = @record_of(kind)
-    match learned {
-      :in_order(kinds) => if kinds.get(kind) is some(sizes) {
-        record is some(found) and found.starts_from(sizes, scale)
-      } else {
-        record is none
-      }
-      :counted(kinds) => if kinds.get(kind) is some(bins) {
-        record is some(found) and found.starts_from_bins(bins, scale)
-      } else {
-        record is none
-      }
+    if learning.kinds.get(kind) is some(tasks) {
+      @record_of(kind) is some(record) and record.starts_from(tasks, scale)
+    } else {
+      @record_of(kind) is none
     }
   }
 }
 
 fn Scheduler.from_learning(
-  learned: Learning<Kind>,
+  learning: Learning<Kind>,
   waiting_limit: Ticks,
   memory: Memory?,
   scale: Scale,
 ) -> Scheduler<Kind> fails BadLearning {
-  claim succeeds == learned.suits(memory, scale)
+  claim succeeds == learning.suits(memory, scale)
   claim if succeeds {
-    result.is_new(waiting_limit, memory) and result.starts_from(learned, scale)
+    result.is_new(waiting_limit, memory) and result.starts_from(learning, scale)
   }
 
   claim never panics
 
+  if memory is not none and not learning.has_order { fail :no_order }
+
   var scheduler = Scheduler<Kind>.new(waiting_limit, memory)
-  match learned {
-    :in_order(kinds) => for kind, sizes in kinds {
-      invariant scheduler.is_new(waiting_limit, memory)
-      invariant every done: Kind {
-        if kinds.get(done) is some(saved) and not _rest.has(done) {
-          sizes_suit(saved, memory, scale)
-            and scheduler.record_of(done) is some(record)
-            and record.starts_from(saved, scale)
-        } else {
-          scheduler.record_of(done) is none
-        }
+  for kind, tasks in learning.kinds {
+    invariant scheduler.is_new(waiting_limit, memory)
+    invariant every done: Kind {
+      if learning.kinds.get(done) is some(saved) and not _rest.has(done) {
+        saved.are_valid()
+          and saved.scaled_work(memory, scale) <= claimed_work_limit()
+          and scheduler.record_of(done) is some(record)
+          and record.starts_from(saved, scale)
+      } else {
+        scheduler.record_of(done) is none
       }
-
-      scheduler.add_kind(kind, Record.from_sizes(sizes, memory, scale))
     }
-    :counted(_) if memory is not none => fail :no_order
-    :counted(kinds) => for kind, bins in kinds {
-      invariant scheduler.is_new(waiting_limit, memory)
-      invariant every done: Kind {
-        if kinds.get(done) is some(saved) and not _rest.has(done) {
-          bins_suit(saved, scale)
-            and scheduler.record_of(done) is some(record)
-            and record.starts_from_bins(saved, scale)
-        } else {
-          scheduler.record_of(done) is none
-        }
-      }
 
-      scheduler.add_kind(kind, Record.from_bins(bins, scale))
-    }
+    scheduler.add_kind(kind, Record.from_saved(tasks, memory, scale))
   }
 
   scheduler
