@@ -19,9 +19,9 @@ pub data Task { id: Int, kind_number: Size, service: Ticks, ready_since: Int }
 
 pub data Waiter { task: Task, index: Index }
 
-// The places of one kind are linked from back to front, so that `reindex` can skip the other kinds.
-// A link can lead to a gap until `reindex` has passed it once. One that's before the line's front
-// ends the chain.
+// The places of one kind are linked from back to front, so that reindexing it can skip the other
+// kinds. A link can lead to a gap until the kind is next reindexed. One that's before the line's
+// front ends the chain.
 type Place { task: Task, previous_of_kind: Int }
 
 const no_position = -1
@@ -123,7 +123,10 @@ pub fn Line.take_highest(edit self) -> Task {
 }
 
 // Gives each task of one kind the index for its service. Nobody's place in the line changes.
-pub fn Line.reindex(edit self, kind_number: Int, index_at: fn(Int) -> Index) {
+//
+// It also takes the gaps out of the kind's chain, so that only one call pays for each. That keeps
+// another kind's backlog from slowing this one, since a long line puts off `close_gaps`.
+pub fn Line.reindex_and_unlink_gaps(edit self, kind_number: Int, index_at: fn(Int) -> Index) {
   claim @waiters().size == (old self).waiters().size
   claim every at, before in (old self).waiters() {
     @waiters()[at].task == before.task
@@ -137,22 +140,22 @@ pub fn Line.reindex(edit self, kind_number: Int, index_at: fn(Int) -> Index) {
 
   if edit @newest is some(newest) and newest.task.kind_number == kind_number {
     newest.index = index_at(newest.task.service)
-    if newest.index.finishes() == 0 { panic("a task has some chance of finishing") }
+    if newest.index.finishes() == 0 { panic("a task's new index gives it no chance of finishing") }
   }
 
   spec places = @places
   spec leaves = @tree.leaves()
-  var position = @last_of_kind.get(kind_number) else no_position, behind = no_position
+  last = @last_of_kind.get(kind_number) else return
+  var position = past_gaps(@places, @tree, @front, last)
+  @last_of_kind[kind_number] = position
   while position >= @front {
-    // Only the places' links change, and `behind` is the waiter whose link leads here.
+    // Each pass is at one of the kind's waiters, and only the places' links change.
     invariant have_same_tasks(places, @places)
     invariant are_linked(@places, leaves, @last_of_kind, @places.size)
-    invariant if behind == no_position {
-      position == (@last_of_kind.get(kind_number) else no_position)
-    } else {
-      0 <= behind < @places.size
-        and @places[behind].task.kind_number == kind_number
-        and @places[behind].previous_of_kind == position
+    invariant if position >= @front {
+      position < @places.size
+        and leaves[position] is not none
+        and @places[position].task.kind_number == kind_number
     }
 
     invariant every at, leaf in leaves {
@@ -163,19 +166,17 @@ pub fn Line.reindex(edit self, kind_number: Int, index_at: fn(Int) -> Index) {
       }
     }
 
-    // A gap is taken out of the chain, so that only one call pays for it. While other kinds keep
-    // the line long, it may be a long time until `close_gaps`.
     place = @places[position]
-    if @tree.at(position) is not none {
-      @tree.set(position, index_at(place.task.service))
-      behind = position
-    } else if behind == no_position {
-      @last_of_kind[kind_number] = place.previous_of_kind
-    } else {
-      @places[behind].previous_of_kind = place.previous_of_kind
+    @tree.set(position, index_at(place.task.service))
+
+    // Most links already lead to a waiter, and testing for that here only saves time.
+    var previous = place.previous_of_kind
+    if previous >= @front and @tree.at(previous) is none {
+      previous = past_gaps(@places, @tree, @front, previous)
+      @places[position].previous_of_kind = previous
     }
 
-    position = place.previous_of_kind
+    position = previous
   }
 
   proof reindexing_keeps_order(
@@ -187,6 +188,26 @@ pub fn Line.reindex(edit self, kind_number: Int, index_at: fn(Int) -> Index) {
     kind_number,
     index_at,
   )
+}
+
+// Follows a chain from `link` to its first waiter, or else to its end.
+fn past_gaps(places: [Place], tree: Tournament, front: Int, link: Int) -> Int {
+  proved require front >= 0 and no_position <= link < places.size <= tree.leaves().size
+  proved require every at, place in places {
+    is_link(places, tree.leaves(), place.task.kind_number, at, place.previous_of_kind)
+  }
+
+  claim result < front or tree.leaves().get(result) is some(some(_))
+  claim is_shortcut(places, tree.leaves(), link, result)
+
+  var position = link
+  while position >= front and tree.at(position) is none {
+    invariant is_shortcut(places, tree.leaves(), link, position)
+
+    position = places[position].previous_of_kind
+  }
+
+  position
 }
 
 // Gives the newest task the next position, and a leaf in the tree.

@@ -36,7 +36,10 @@ test "a line agrees with a plain list, as it grows and drains" (seed: u32) {
       match rng.below(6) {
         0 => {
           kind_number = rng.below(kind_count)
-          line.reindex(kind_number, service => index_of(ratio_for(base, service, step)))
+          line.reindex_and_unlink_gaps(
+            kind_number,
+            service => index_of(ratio_for(base, service, step)),
+          )
           for edit waiter in model {
             if waiter.task.kind_number != kind_number { continue }
             waiter.ratio = ratio_for(base, waiter.task.service, step)

@@ -294,7 +294,7 @@ pub fn Scheduler.finish(edit self, now: Ticks) fails Misuse {
   // A task that was too quick for the clock still took some work, so it counts as one tick.
   is_rebuilt = record.learn(max(task.service, 1)) catch _ { too_many_tasks(@next_id) }
   if is_rebuilt {
-    @line.reindex(task.kind_number, service => record.table.at(service))
+    @line.reindex_and_unlink_gaps(task.kind_number, service => record.table.at(service))
   }
 }
 

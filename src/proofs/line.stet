@@ -39,6 +39,12 @@ spec fn are_linked(places: [Place], leaves: [Index?], last_of_kind: [Int], end: 
     }
 }
 
+// A chain that leads to `link` could lead to `shortcut` instead, and miss no waiter.
+spec fn is_shortcut(places: [Place], leaves: [Index?], link: Int, shortcut: Int) -> Bool {
+  if not 0 <= link < places.size { return shortcut == link }
+  is_link(places, leaves, places[link].task.kind_number, link + 1, shortcut)
+}
+
 spec fn have_same_tasks(places: [Place], others: [Place]) -> Bool {
   others.size == places.size and every at, place in places { others[at].task == place.task }
 }
