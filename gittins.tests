@@ -1,5 +1,5 @@
 import random
-import ./src/plain { PlainScheduler, plain_delays, plain_delays_by_turn, plain_delays_from }
+import ./src/plain { PlainScheduler, plain_delays, plain_delays_by_turn, plain_round_robin }
 
 // The first two teach the scheduler. Then a check arrives behind two reports.
 fn five_jobs() -> List<Job<Text>> {
@@ -128,8 +128,8 @@ test "a comparison agrees with a plain simulation, by job, by kind and overall" 
 ) {
   jobs = draw_jobs(seed, 1)
   results = compare(jobs, limit, turn)
-  expect results.gittins.delays == plain_delays(jobs, turn, limit)
-  expect results.round_robin.delays == plain_delays(jobs, turn, -1)
+  expect results.gittins.delays == plain_delays(PlainScheduler { waiting_limit: limit }, jobs, turn)
+  expect results.round_robin.delays == plain_delays(plain_round_robin(), jobs, turn)
   expect_totals(jobs, results.gittins)
   expect_totals(jobs, results.round_robin)
   for job in jobs {
@@ -151,7 +151,7 @@ test "a memory applies to the Gittins side, and round-robin's results don't chan
   jobs = draw_jobs(seed, 1)
   results = compare(jobs, limit, turn, memory)
   expect results.gittins.delays
-    == plain_delays_from(PlainScheduler { waiting_limit: limit, memory }, jobs, turn)
+    == plain_delays(PlainScheduler { waiting_limit: limit, memory }, jobs, turn)
   expect results.round_robin == compare(jobs, limit, turn).round_robin
 }
 
@@ -233,13 +233,13 @@ test "a comparison from saved learning agrees with a plain simulation, with a sc
   saved = compare(earlier, 0, memory: memories.0).learned.save()
   jobs = draw_jobs(seeds.1, 1)
   results = compare_from_saved(saved, jobs, limit, turn, memories.1)
-  expect results.gittins.delays == plain_delays_from(model.restarted(limit, memories.1), jobs, turn)
+  expect results.gittins.delays == plain_delays(model.restarted(limit, memories.1), jobs, turn)
   expect results.round_robin == compare(jobs, limit, turn).round_robin
 
   scale = Scale { new_ticks: ticks.0, saved_ticks: ticks.1 }
   scaled = compare_from_saved(saved, jobs, limit, turn, memories.1, scale)
   model = model.restarted(limit, memories.1).scaled(ticks.0, ticks.1)
-  expect scaled.gittins.delays == plain_delays_from(model, jobs, turn)
+  expect scaled.gittins.delays == plain_delays(model, jobs, turn)
   expect scaled.round_robin == results.round_robin
 }
 
@@ -251,8 +251,9 @@ test "each delay agrees with a plain simulation on a clock of any scale" (
   unit = each(1000, 1 << 31, 1 << 51)
   jobs = draw_jobs(seed, unit)
   results = compare(jobs, limit * unit, turns * unit)
-  expect results.gittins.delays == plain_delays_by_turn(jobs, turns * unit, limit * unit)
-  expect results.round_robin.delays == plain_delays_by_turn(jobs, turns * unit, -1)
+  expect results.gittins.delays
+    == plain_delays_by_turn(PlainScheduler { waiting_limit: limit * unit }, jobs, turns * unit)
+  expect results.round_robin.delays == plain_delays_by_turn(plain_round_robin(), jobs, turns * unit)
 }
 
 // The cell is `total / job_count` to the nearest tenth.

@@ -43,6 +43,7 @@ pub data PlainTask { id: Int, kind: Int, service: Int, ready_since: Int }
 // that the indexes use, and `since` counts the tasks that have finished since those were taken.
 pub data PlainScheduler {
   waiting_limit: Int,
+  is_round_robin: Bool = false,
   memory: Int? = none,
   ready: List<PlainTask> = [],
   finished: Map<Int, List<Int>> = Map(),
@@ -50,8 +51,14 @@ pub data PlainScheduler {
   since: Map<Int, Int> = Map(),
 }
 
+// It always takes the front of the line, so it pays no attention to the limit or to what it learns.
+pub fn plain_round_robin() -> PlainScheduler {
+  PlainScheduler { waiting_limit: 0, is_round_robin: true }
+}
+
 pub fn PlainScheduler.take_next(edit self, now: Int) -> PlainTask? {
   if @ready.is_empty() { return none }
+  if @is_round_robin { return @ready.remove(0) }
   if @ready.any(task => now - task.ready_since > @waiting_limit) {
     return @ready.remove(try @ready.find_min_by(task => task.ready_since))
   }
@@ -84,28 +91,23 @@ pub fn PlainScheduler.restarted(self, waiting_limit: Int, memory: Int?) -> Plain
   PlainScheduler { waiting_limit, memory, finished: kept, learned: kept }
 }
 
-// Changes the sizes of a scheduler that has just restarted. What took `then` ticks takes `now`.
-pub fn PlainScheduler.scaled(self, now: Int, then: Int) -> PlainScheduler {
+// Changes the sizes of a scheduler that has just restarted.
+pub fn PlainScheduler.scaled(self, new_ticks: Int, saved_ticks: Int) -> PlainScheduler {
   var scaled = Map<Int, List<Int>>()
   for kind, sizes in @finished {
-    scaled[kind] = sizes.map(size => Int(plain_scaled(size, now, then)))
+    scaled[kind] = sizes.map(size => Int(plain_scaled(size, new_ticks, saved_ticks)))
   }
 
   PlainScheduler { ..self, finished: scaled, learned: scaled }
 }
 
-pub fn plain_scaled(size: Int, now: Int, then: Int) -> i128 {
-  product = i128(size) * now
-  if product % then == 0 { product / then } else { product / then + 1 }
+pub fn plain_scaled(size: Int, new_ticks: Int, saved_ticks: Int) -> i128 {
+  product = i128(size) * new_ticks
+  if product % saved_ticks == 0 { product / saved_ticks } else { product / saved_ticks + 1 }
 }
 
-// Goes one tick at a time, and has every ready task count that tick. With a limit of -1, every task
-// has always passed it, so the plain scheduler takes turns.
-pub fn plain_delays(jobs: [Job<Int>], turn: Int, waiting_limit: Int) -> List<Delay> {
-  plain_delays_from(PlainScheduler { waiting_limit }, jobs, turn)
-}
-
-pub fn plain_delays_from(take start: PlainScheduler, jobs: [Job<Int>], turn: Int) -> List<Delay> {
+// Goes one tick at a time, and has every ready task count that tick.
+pub fn plain_delays(take start: PlainScheduler, jobs: [Job<Int>], turn: Int) -> List<Delay> {
   var model = start, running: PlainTask? = none, used = 0
   var delays = List.filled(jobs.size, Delay { wait: 0, longest_pause: 0 })
   last_arrival = jobs.map(job => Int(job.arrival)).max() else 0
@@ -143,8 +145,12 @@ pub fn plain_delays_from(take start: PlainScheduler, jobs: [Job<Int>], turn: Int
 
 // Goes one turn at a time, so it suits a clock with too many ticks to count. A wait is worked out
 // from when the job ends.
-pub fn plain_delays_by_turn(jobs: [Job<Int>], turn: Int, waiting_limit: Int) -> List<Delay> {
-  var model = PlainScheduler { waiting_limit }, unfinished: PlainTask? = none, now = 0
+pub fn plain_delays_by_turn(
+  take start: PlainScheduler,
+  jobs: [Job<Int>],
+  turn: Int,
+) -> List<Delay> {
+  var model = start, unfinished: PlainTask? = none, now = 0
   var delays = List.filled(jobs.size, Delay { wait: 0, longest_pause: 0 })
   var to_come = List.filled_by(jobs.size, id => (Int(jobs[id].arrival), id)).sorted()
   loop {

@@ -1,4 +1,4 @@
-import ./plain { plain_delays }
+import ./plain { PlainScheduler, plain_delays, plain_round_robin }
 import ./policy { Gittins, RoundRobin }
 import ./scheduler { Scheduler }
 
@@ -44,8 +44,9 @@ test "both policies agree with a plain simulation" (
   limit: SmallTime,
 ) {
   jobs = jobs_of(drawn)
-  expect by_round_robin(jobs, turn) == plain_delays(jobs, turn, -1)
-  expect by_gittins(jobs, turn, limit) == plain_delays(jobs, turn, limit)
+  expect by_round_robin(jobs, turn) == plain_delays(plain_round_robin(), jobs, turn)
+  expect by_gittins(jobs, turn, limit)
+    == plain_delays(PlainScheduler { waiting_limit: limit }, jobs, turn)
 }
 
 test "making a job longer changes nothing before it would have ended" (
