@@ -1,4 +1,5 @@
 import random
+import ./src/helpers { SmallMemory, SmallTurn }
 import ./src/plain { PlainScheduler, plain_delays, plain_delays_by_turn, plain_round_robin }
 
 // The first two teach the scheduler. Then a check arrives behind two reports.
@@ -118,7 +119,6 @@ fn draw_jobs(seed: u32, unit: Int) -> List<Job<Int>> {
   })
 }
 
-type SmallTurn = Int where 1 <= it <= 4
 type SmallLimit = Int where 0 <= it <= 200
 
 test "a comparison agrees with a plain simulation, by job, by kind and overall" (
@@ -139,8 +139,6 @@ test "a comparison agrees with a plain simulation, by job, by kind and overall" 
       == jobs.count(other => other.kind == job.kind and other.size == job.size)
   }
 }
-
-type SmallMemory = Int where 1 <= it <= 20
 
 test "a memory applies to the Gittins side, and round-robin's results don't change" (
   seed: u32,

@@ -1,9 +1,19 @@
-// What the tests of a memory, of saving and of scales share.
+// What several files of tests share.
 
+import ./histogram { Histogram }
 import ./limits { Memory, max_ticks }
 import ./refusals { BadLearning }
 import ./scale { Scale, unscaled }
 import ./scheduler { Scheduler }
+
+pub type SmallSize = Int where 1 <= it <= 12
+pub type SmallTurn = Int where 1 <= it <= 4
+
+// A few dozen tasks can fill it.
+pub type SmallMemory = Int where 1 <= it <= 20
+
+// This is for longer runs. Past 16 and again past 32, a table is rebuilt less often.
+pub type MediumMemory = Int where 1 <= it <= 50
 
 // Submits, runs and finishes a task of each size, one after another.
 pub fn finishes<Kind: Key + Copy + Owned>(
@@ -20,9 +30,13 @@ pub fn finishes<Kind: Key + Copy + Owned>(
   }
 }
 
-// Returns the size of each task in the kind's histogram, from the smallest to the largest.
+// Returns the size of each task, from the smallest to the largest.
+pub fn sizes_in(histogram: Histogram) -> List<Int> {
+  histogram.bins().flat_map(bin => List.filled(bin.count, bin.size))
+}
+
 pub fn held<Kind: Key + Copy + Owned>(scheduler: Scheduler<Kind>, kind: Kind) -> List<Int> {
-  scheduler.histogram(kind).bins().flat_map(bin => List.filled(bin.count, bin.size))
+  sizes_in(scheduler.histogram(kind))
 }
 
 // Returns what's saved after kind "a" has finished these sizes.

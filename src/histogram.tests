@@ -1,11 +1,11 @@
-type SmallSize = Int where 1 <= it <= 9
+import ./helpers { SmallSize }
 
 test "the bins list each size once, in order, with its count" (sizes: List<SmallSize>) {
   var histogram = Histogram.new()
   for size in sizes { histogram.add(size) }
 
   var expected = List<Bin>()
-  for size in 1..=9 {
+  for size in 1..=12 {
     if sizes.has(size) {
       expected.push(Bin { size, count: sizes.count(other => other == size) })
     }

@@ -42,9 +42,9 @@ test "every histogram with up to two tasks of each of six sizes gets its true in
   }
 }
 
-type SmallSize = Int where 1 <= it <= 40
+type ClusterSize = Int where 1 <= it <= 40
 type Copies = Int where 1 <= it <= 6
-type Clusters = List<(SmallSize, Copies)> where it.size <= 12
+type Clusters = List<(ClusterSize, Copies)> where it.size <= 12
 
 test "a table agrees with the definition at every amount of service" (clusters: Clusters) {
   var sizes = List<Int>()

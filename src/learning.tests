@@ -1,7 +1,7 @@
 import io
 import random
 import system { FakeDisk }
-import ./helpers { finishes, held, refusal, saved_after, start }
+import ./helpers { MediumMemory, finishes, held, refusal, saved_after, start }
 import ./index { Index }
 import ./limits { Memory, max_ticks }
 import ./plain { PlainScheduler }
@@ -327,55 +327,40 @@ test "a save starts again with the same tasks under the same kinds, or is rightl
   expect restarted.save() == saved
 }
 
-type SmallMemory = Int where 1 <= it <= 40
-type Memories = List<SmallMemory> where it.size <= 6
+type Memories = List<MediumMemory> where it.size <= 6
 
 test "over many restarts, histograms and indexes agree with the plain rules" (
   seed: u32,
   memories: Memories,
 ) {
+  expect_plain_restarts(seed, memories, largest_scale: 1, service_below: 13)
+  expect_plain_restarts(seed, memories, largest_scale: 6, service_below: 30)
+}
+
+// Each of a scale's two numbers is drawn up to `largest_scale`, so 1 leaves the sizes as they are.
+fn expect_plain_restarts(seed: u32, memories: Memories, largest_scale: Int, service_below: Int) {
   var rng = random.new(seed), scheduler = Scheduler<Int>.new(0, memory: 20)
   var model = PlainScheduler { waiting_limit: 0, memory: 20 }
 
-  // The last two runs have no memory, so one starts from learning that has no order.
-  for run in 0..memories.size + 2 {
+  // The last three starts have no memory, so two are from learning that has no order.
+  for run in 0..memories.size + 3 {
     var now = 0
     for _ in 0..rng.below(80) {
       kind = rng.below(2)
       size = 1 + rng.below(12)
       finishes(edit scheduler, edit now, kind, [size])
       model.learn(kind, size)
-      expect_agreement(scheduler, model, kind, rng.below(13))
+      expect_agreement(scheduler, model, kind, rng.below(service_below))
     }
 
     memory: Memory? = if run < memories.size { memories[run] } else { none }
-    scheduler = Scheduler<Int>.from_saved(scheduler.save(), 0, memory)
-    model = model.restarted(0, memory)
-    for kind in 0..2 { expect_agreement(scheduler, model, kind, rng.below(13)) }
-  }
-}
-
-test "over many restarts with scales, histograms and indexes agree with the plain rules" (
-  seed: u32,
-  memories: Memories,
-) {
-  var rng = random.new(seed), scheduler = Scheduler<Int>.new(0, memory: 20)
-  var model = PlainScheduler { waiting_limit: 0, memory: 20 }
-  for run in 0..memories.size + 3 {
-    var now = 0
-    for _ in 0..rng.below(50) {
-      kind = rng.below(2)
-      size = 1 + rng.below(12)
-      finishes(edit scheduler, edit now, kind, [size])
-      model.learn(kind, size)
-      expect_agreement(scheduler, model, kind, rng.below(30))
-    }
-
-    memory: Memory? = if run < memories.size { memories[run] } else { none }
-    scale = Scale { new_ticks: 1 + rng.below(6), saved_ticks: 1 + rng.below(6) }
+    new_ticks = 1 + rng.below(largest_scale)
+    scale = Scale { new_ticks, saved_ticks: 1 + rng.below(largest_scale) }
     scheduler = Scheduler<Int>.from_saved(scheduler.save(), 0, memory, scale)
     model = model.restarted(0, memory).scaled(scale.new_ticks, scale.saved_ticks)
-    for kind in 0..2 { expect_agreement(scheduler, model, kind, rng.below(30)) }
+    for kind in 0..2 {
+      expect_agreement(scheduler, model, kind, rng.below(service_below))
+    }
   }
 }
 

@@ -1,4 +1,4 @@
-import ./helpers { finishes, held }
+import ./helpers { SmallSize, finishes, held, sizes_in }
 import ./histogram { Bin }
 import ./index { Index }
 import ./limits { max_ticks }
@@ -45,20 +45,14 @@ test "what's forgotten applies to tasks that are already waiting" {
   expect scheduler.dispatch(now + 9) == if memory is none { 3 } else { 4 }
 }
 
-type SmallSize = Int where 1 <= it <= 9
-type SmallMemory = Int where 1 <= it <= 8
-
-test "after every task, a record holds just the last few" (
-  sizes: List<SmallSize>,
-  memory: SmallMemory,
-) {
+test "after every task, a record holds just the last few" (sizes: List<SmallSize>) {
+  memory = each(1..=8)
   var record = Record.new(memory), so_far = List<Int>()
   for size in sizes {
     _ = record.learn(size)
     so_far.push(size)
     last = so_far.last_items(memory)
     expect record.order.map(item => item) == last
-    expect record.histogram.bins().flat_map(bin => List.filled(bin.count, bin.size))
-      == last.sorted()
+    expect sizes_in(record.histogram) == last.sorted()
   }
 }

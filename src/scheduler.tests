@@ -1,20 +1,14 @@
 import random
+import ./helpers { MediumMemory, finishes }
 import ./plain { PlainScheduler, PlainTask }
 
 type Request = check | report
 
-// Runs one task alone, from `start`, so that the scheduler learns its size.
-fn teach(edit scheduler: Scheduler<Request>, kind: Request, start: Ticks, size: Int) {
-  _ = scheduler.submit(kind, start)
-  _ = scheduler.dispatch(start)
-  scheduler.finish(start + size)
-}
-
 // By time 100, it has seen a check take 2 ticks and a report take 50.
 fn taught(waiting_limit: Ticks) -> Scheduler<Request> {
-  var scheduler = Scheduler<Request>.new(waiting_limit)
-  teach(edit scheduler, :check, 0, 2)
-  teach(edit scheduler, :report, 2, 50)
+  var scheduler = Scheduler<Request>.new(waiting_limit), now = 0
+  finishes(edit scheduler, edit now, :check, [2])
+  finishes(edit scheduler, edit now, :report, [50])
   scheduler
 }
 
@@ -72,9 +66,9 @@ test "what's learned applies to tasks that are already waiting" {
 }
 
 test "a table is rebuilt after each of the first 17 tasks, and then at each sixteenth more" {
-  var scheduler = Scheduler<Request>.new(1000), rebuilt_at = List<Int>()
+  var scheduler = Scheduler<Request>.new(1000), now = 0, rebuilt_at = List<Int>()
   for count in 1..=40 {
-    teach(edit scheduler, :check, 2 * count, 2)
+    finishes(edit scheduler, edit now, :check, [2])
     expect scheduler.histogram(:check).count(2) == count
     if scheduler.index(:check, 0).finishes() == count { rebuilt_at.push(count) }
   }
@@ -89,15 +83,14 @@ test "a kind that hasn't been seen has an empty histogram and the guessed index"
 }
 
 test "a task that finishes within a tick counts as one tick" {
-  var scheduler = Scheduler<Request>.new(10)
-  teach(edit scheduler, :check, 5, 0)
+  var scheduler = Scheduler<Request>.new(10), now = 5
+  finishes(edit scheduler, edit now, :check, [0])
   expect scheduler.histogram(:check).count(1) == 1
 }
 
 test "a task can take the whole clock" {
-  var scheduler = Scheduler<Request>.new(max_ticks)
-  teach(edit scheduler, :report, 0, max_ticks)
-  teach(edit scheduler, :report, max_ticks, 0)
+  var scheduler = Scheduler<Request>.new(max_ticks), now = 0
+  finishes(edit scheduler, edit now, :report, [max_ticks, 0])
   expect scheduler.index(:report, 1).ties(Index(1, max_ticks - 1))
   expect scheduler.index(:report, max_ticks).ties(Index(1, max_ticks + 1))
 }
@@ -120,12 +113,11 @@ test "calls out of order are refused, and the scheduler carries on" {
 
 test "of two indexes that are the same as floats, the higher runs" {
   size = 1 << 59
-  var scheduler = Scheduler<Request>.new(max_ticks)
-  teach(edit scheduler, :report, 0, size + 1)
-  teach(edit scheduler, :check, size + 1, size)
+  var scheduler = Scheduler<Request>.new(max_ticks), now = 0
+  finishes(edit scheduler, edit now, :report, [size + 1])
+  finishes(edit scheduler, edit now, :check, [size])
 
   // The line treats its newest task apart from the rest, so the check is tried in every place.
-  now = 2 * size + 1
   ahead = each(0..5)
   for _ in 0..ahead { _ = scheduler.submit(:report, now) }
   check = scheduler.submit(:check, now)
@@ -207,12 +199,10 @@ test "decisions agree with the plain rules for many kinds and a long queue" {
   expect_plain_decisions(load, 1, each(500, max_ticks))
 }
 
-type SmallMemory = Int where 1 <= it <= 50
-
 test "with a memory, every decision agrees with the plain rules" (
   seed: u32,
   limit: Limit,
-  memory: SmallMemory,
+  memory: MediumMemory,
 ) {
   unit = each(1, 1 << 51)
   expect_plain_decisions(Load { turns: 300, kind_count: 2, unit, memory }, seed, limit * unit)

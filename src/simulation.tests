@@ -1,3 +1,4 @@
+import ./helpers { SmallSize, SmallTurn }
 import ./plain { PlainScheduler, plain_delays, plain_round_robin }
 import ./policy { Gittins, RoundRobin }
 import ./scheduler { Scheduler }
@@ -30,8 +31,6 @@ test "jobs may use the clock's last tick, and no more" {
 
 type SmallKind = Int where 0 <= it <= 2
 type SmallTime = Int where 0 <= it <= 80
-type SmallSize = Int where 1 <= it <= 12
-type SmallTurn = Int where 1 <= it <= 4
 type Drawn = List<(SmallKind, SmallTime, SmallSize)> where it.size <= 24
 
 fn jobs_of(drawn: Drawn) -> List<Job<Int>> {
