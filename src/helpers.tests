@@ -1,13 +1,16 @@
 // What several files of tests share.
 
+import random
 import ./histogram { Histogram }
 import ./limits { Memory, max_ticks }
 import ./refusals { BadLearning }
 import ./scale { Scale, unscaled }
 import ./scheduler { Scheduler }
+import ./simulation { Job }
 
 pub type SmallSize = Int where 1 <= it <= 12
 pub type SmallTurn = Int where 1 <= it <= 4
+pub type SmallLimit = Int where 0 <= it <= 200
 
 // A few dozen tasks can fill it.
 pub type SmallMemory = Int where 1 <= it <= 20
@@ -53,4 +56,27 @@ pub fn start(saved: [u8], memory: Memory? = none, scale: Scale = unscaled) -> Sc
 pub fn refusal(saved: Str, memory: Memory?, scale: Scale = unscaled) -> BadLearning? {
   _ = start(saved, memory, scale) catch reason { return reason }
   none
+}
+
+// The first two teach the scheduler. Then a check arrives behind two reports.
+pub fn five_jobs() -> List<Job<Text>> {
+  [
+    Job { kind: "check", arrival: 0, size: 2 },
+    Job { kind: "report", arrival: 2, size: 6 },
+    Job { kind: "report", arrival: 10, size: 6 },
+    Job { kind: "report", arrival: 10, size: 6 },
+    Job { kind: "check", arrival: 11, size: 2 },
+  ]
+}
+
+// The jobs are in no order. The server is sometimes idle, and sometimes far behind.
+pub fn draw_jobs(seed: u32, unit: Int) -> List<Job<Int>> {
+  var rng = random.new(seed)
+  kind_count = 1 + rng.below(12)
+  span = 1 + rng.below(400)
+  List.filled_by(rng.below(60), _ => Job<Int> {
+    kind: rng.below(kind_count) - 3,
+    arrival: rng.below(span * unit),
+    size: 1 + rng.below(12 * unit),
+  })
 }
