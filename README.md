@@ -331,7 +331,7 @@ These would panic, and not give a wrong answer.
   refused if it's cut short, is malformed or has a kind twice.
 - That saving is refused for a kind that doesn't read back as itself, and not for one that does.
   `save` reads back each kind that it writes, on every call.
-- That one kind's backlog doesn't make another kind's rebuilds slow, which test/other_backlog.sh
+- That one kind's backlog doesn't make another kind's rebuilds slow, which test/large.sh
   times behind 100,000 reports.
 - `mean`, the text and numbers of `report`, which `Misuse`, `CannotSave` or `BadLearning` a refusal
   gives, and that a drained line shrinks its tree. That space goes with the tasks held was only
@@ -339,7 +339,7 @@ These would panic, and not give a wrong answer.
 
 Tests also compare tables with the definition, and every decision with a plain scheduler's, for up
 to 300 kinds, queues of 300 and clocks near 2^60. They do so with memories, restarts and scales too.
-test/backlog.stet drains 200,000 tasks, and test/long_queue.sh times 100,000 jobs under a memory.
+test/large.sh also drains 200,000 tasks, and times 100,000 jobs under a memory.
 test/readme.sh runs this page's examples of saving and of a scale in a new project, and checks that
 seven harmful changes to the kinds' type each stop a release. A scale that's out of range, and one
 on ten million tasks, were only tried by hand.

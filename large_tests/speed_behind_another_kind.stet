@@ -3,15 +3,10 @@
 
 import gittins { Memory, Scheduler, max_ticks }
 import random
+import ./verdict { insist }
 
 const report_count = 100_000
 const time_allowed = 10s
-
-data Wrong { what: Text }
-
-fn insist(is_right: Bool, what: Str) {
-  if not is_right { fail Wrong { what } }
-}
 
 // Returns what's saved after a report has taken 200 ticks and a check 2.
 fn taught() -> Text {
