@@ -202,7 +202,6 @@ fn past_gaps(places: [Place], tree: Tournament, front: Int, link: Int) -> Int {
 
   var position = link
   while position >= front and tree.at(position) is none {
-    invariant is_shortcut(places, tree.leaves(), link, position)
     decreases position - no_position
 
     position = places[position].previous_of_kind

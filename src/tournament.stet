@@ -126,6 +126,7 @@ pub fn Tournament.enter(edit self, position: Int, index: Index) {
       every at in node + 1..2 * level { before[at] == gap }
     }
 
+    // The nodes that it has yet to reach are as they were.
     invariant every at in 1..=node { @nodes[at] == before[at] }
     invariant node == capacity + position or node < capacity
     invariant every at in capacity..before.size {
