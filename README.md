@@ -1,18 +1,21 @@
 # gittins
 
-A preemptive scheduler for one server, for when a task's size isn't known in advance. It keeps a
-histogram of each kind's finished tasks, and from that computes a *Gittins index* for each amount of
-service: the best chance of finishing for each tick of further work. The ready task with the highest
-index runs, unless some task has passed the waiting limit, and then the longest waiter does. The
-scheduler can learn from just its recent tasks, and keep what it has learned across restarts, even
-on another clock or server. The package also simulates a list of jobs, to compare its mean waits
-with round-robin's.
-
-To use it, run `stet add DIR relief/gittins` in your project, where DIR is this folder.
+This package decides which task one server should run next, when nobody knows in advance how long a
+task will take. It learns the sizes of each kind of task from those that finish, and favors the
+tasks that are most likely to finish soon. So quick stock checks don't wait behind long supply
+reports. It can also simulate a list of jobs, and compare its waits with round-robin's.
 
 ## Scheduling your own tasks
-You run the tasks and keep the clock, in ticks of any length. A kind is any value that can be a
-Map's key.
+Make a project and add the package to it, where DIR is this folder.
+
+```sh
+stet new server tool empty
+cd server
+stet add DIR relief/gittins
+```
+
+Put this program in src/main.stet. It runs the tasks and keeps the clock, and asks the scheduler
+whose turn it is.
 
 ```stet
 import relief/gittins { Scheduler }
@@ -34,53 +37,105 @@ fn main() {
       scheduler.preempt(now)
     } else {
       scheduler.finish(now)
-      Console.print("task {id} finished at {now}")  // Task 1 at 4, and then task 0 at 42.
+      Console.print("task {id} finished at {now}")
     }
   }
 }
 ```
 
+`stet run` then prints this.
+
+```text
+task 1 finished at 4
+task 0 finished at 42
+```
+
+A kind is any value that can be a Map's key. Times are in ticks of any length that you like, and run
+from 0 to `max_ticks`, which is 2^62 - 1.
+
 | Call | What it does |
 |-|-|
-| `submit(kind, now)` | Adds a ready task, and returns its id. It can be called during a turn. |
+| `submit(kind, now)` | Adds a ready task, even during a turn, and returns its id. |
 | `dispatch(now)` | Starts a turn and returns the task's id, or none if nothing is ready. |
 | `preempt(now)` | Ends the turn, and makes the task ready again. |
-| `finish(now)` | Ends the turn, and learns the task's size from the length of all its turns. |
+| `finish(now)` | Ends the turn, and learns the task's size. |
 | `index(kind, service)` | Returns the index in use, as `finishes() / work()`. Compare two with `beats` and `ties`. |
 | `histogram(kind)`, `ready_count()` | Return the sizes held, and how many tasks are waiting. |
-| `save()` | Returns what's been learned, as JSON, or fails with a `CannotSave`. It can be called during a turn. |
 
-The first four fail with a `Misuse` if they're out of order, or if the clock goes back. Times run
-from 0 to `max_ticks`, which is 2^62 - 1. The waiting limit is on the time since a task arrived or
-last had a turn, and `max_ticks` turns it off. Even a turn of no ticks counts, so let a task do some
-work before you `preempt` it, or it can starve.
+The first four fail with a `Misuse`, and change nothing, if they're out of order or the clock goes
+back. **Let a task do some work before you `preempt` it,** or it can starve, since even a turn of no
+ticks starts its wait over.
 
-To get indexes without a scheduler, `add` sizes to a `Histogram.new()`, and read
-`IndexTable.new(histogram).at(service)`. NOTES.md has the finer rules.
+## How it chooses
+- A task's *service* is the length of its turns so far. When it finishes, its kind's histogram
+  counts that as its size, or one tick if it had none.
+- A table that's built from the histogram gives the *Gittins index* for each amount of service,
+  which is the best chance of finishing for each tick of further work. For a new kind, or from the
+  table's largest size on, the index is 1 / (service + 1).
+- A table that was built from N tasks is rebuilt once N / 16 more of its kind have finished, and the
+  kind's waiting tasks get their new indexes at once.
+- The ready task with the highest index runs, and ties go to the one that began to wait first.
+- But if any task has passed the waiting limit, the longest waiter gets the turn. The limit is on
+  the time since a task arrived or last had a turn, so `max_ticks` turns it off.
+
+NOTES.md has the finer rules. To get indexes without a scheduler, `add` sizes to a
+`Histogram.new()`, and read `IndexTable.new(histogram).at(service)`.
+
+## Comparing with round-robin
+```stet
+import relief/gittins { Job }
+
+fn main() {
+  jobs: List<Job<Text>> = [
+    Job { kind: "check", arrival: 0, size: 2 },
+    Job { kind: "report", arrival: 2, size: 6 },
+    Job { kind: "report", arrival: 10, size: 6 },
+    Job { kind: "report", arrival: 10, size: 6 },
+    Job { kind: "check", arrival: 11, size: 2 },
+  ]
+
+  results = gittins.compare(jobs, waiting_limit: 100, turn: 1)
+  Console.print(results.report(kind => kind))
+}
+```
+
+It prints this report.
+
+```text
+              mean wait               longest pause
+kind    jobs    Gittins  round-robin        Gittins  round-robin
+check      2        0.0          1.5              0            2
+report     3        3.3          5.0              8            2
+all        5        2.0          3.6              8            2
+```
+
+A job's *wait* is all the time between its arrival and its end in which it isn't running, and a
+*pause* is one unbroken part of that. `results.gittins` and `results.round_robin` have them for each
+job, for each kind and overall. A simulation plays every turn, so give large sizes a large `turn`.
+
+`compare` also takes a memory, and `compare_from_saved` takes saved learning and a scale as well.
+These work as the sections below describe, and apply only to the Gittins side. `results.learned` is
+that side's scheduler, so a live server can start from what it saves.
+
+For a larger example, run `stet run demo/main.stet` in this folder. It simulates 50,000 of a relief
+agency's jobs, whose mean wait is 36.8 ticks, against 85.6 under round-robin.
 
 ## Choosing a memory
 `Scheduler<Kind>.new(waiting_limit, memory: 1000)` holds only the last 1,000 finished tasks of each
 kind, so its indexes follow a change in their sizes. With no memory, nothing is forgotten.
 
 Choose about as many tasks as your busiest kinds finish in the time that you can accept being out of
-date. A change has fully reached a kind's table after M more of its tasks, and up to a sixteenth
-more. Start with 1,000, and try others on your own jobs with `compare`. Too small a memory has two
+date. Start with 1,000, and try others on your own jobs with `compare`. Too small a memory has two
 costs.
-- **Its indexes are noisy,** and it forgets rare sizes. The demo's sizes never change, and its mean
-  wait is 36.8 with a memory of 1,000 or none, 37.3 with 100, 60.4 with 10 and 120.5 with 1.
-- **It's slow on a long queue.** A full memory's table is rebuilt every M / 16 finishes, or at each
-  one if M is 16 or less, and a rebuild ranks all of that kind's waiting tasks again, at about 50 ns
-  each. So the time to drain a queue goes with the square of its length, divided by M. That hardly
-  shows while M is at least a tenth of the queue.
-
-| Memory | Time to compare 100,000 jobs of one kind that arrive together |
-|-|-:|
-| none | 0.6 s |
-| 10,000 | 0.8 s |
-| 1,000 | 4 s |
-| 100 | 32 s |
+- **Its indexes are noisy,** and it forgets rare sizes. The demo's mean wait is no worse with a
+  memory of 1,000, but it's 37.3 with 100, 60.4 with 10 and 120.5 with 1.
+- **It's slow on a long queue,** since it rebuilds its tables often. The time to drain one kind's
+  queue goes with the square of its length, divided by the memory. That hardly shows while the
+  memory is at least a tenth of the queue. Comparing 100,000 jobs that arrive together takes under
+  1 s with no memory or one of 10,000, but 4 s with 1,000 and 32 s with 100.
 
 ## Saving and starting again
+`save()` returns the finished tasks that a scheduler holds as JSON, and can be called during a turn.
 Each run of this program starts from what the last one learned.
 
 ```stet
@@ -119,34 +174,31 @@ fn main() {
 ```
 
 A new project isn't allowed to touch any file, so this won't build until you let it edit that one.
-Run `stet needs --fix`, or add this line under `limits src/main.stet` in your package.stet:
+Run `stet needs --fix`, or add this line under `limits src/main.stet` in your package.stet.
 
 ```text
   may edit learned.json
 ```
 
-`save` fails with a `CannotSave` that says why, and changes nothing. The example then ends before it
-writes, so the last good file stays. A server should catch the failure, and carry on.
+The new scheduler has its own limit and memory, nothing is waiting or running, and its clock and ids
+start at 0. It keeps as many of each kind's newest tasks as its memory allows, and builds its tables
+from them.
 
-| `CannotSave` | Some kind that has finished a task |
-|-|-|
-| `kind_not_read_back(json)` | doesn't read back from its JSON as that same kind, as when a field that's skipped isn't at its default |
-| `too_much_held` | holds tasks that add up to more than 2^61. Saving works again once a memory has forgotten enough of them |
+`save` can fail with a `CannotSave`, and `from_saved` with a `BadLearning`. A failed save ends the
+example before it writes, so the last good file stays. A server should catch that and carry on. The
+*work limit* is 2^61 ticks, and is on the total size of one kind's tasks.
 
-The new scheduler has its own limit and memory and no tasks, and its clock and ids start at 0. A
-smaller memory keeps each kind's newest tasks. `from_saved` fails with a `BadLearning` that says
-why:
+| Call | Failure | Why |
+|-|-|-|
+| `save` | `kind_not_read_back(json)` | A kind doesn't read back from its JSON as itself, as when a field that's skipped isn't at its default. |
+| `save` | `too_much_held` | A kind is over the work limit. Saving works again once a memory has forgotten enough. |
+| `from_saved` | `malformed(reason)` | The text is cut short, isn't in the saved form, or has a kind that isn't of your type. |
+| `from_saved` | `size_below_one`, `count_below_one`, `kind_twice` | The text has such a size or count, or has a kind twice. |
+| `from_saved` | `too_much_work` | A kind is over the work limit as it was saved, or the tasks that it keeps are once they're scaled. |
+| `from_saved` | `no_order` | It was saved without a memory, and the new scheduler has one. |
 
-| `BadLearning` | The saved learning |
-|-|-|
-| `malformed(reason)` | is cut short, isn't in the saved form, or has a kind that isn't of your type |
-| `size_below_one`, `count_below_one` | has such a size or count |
-| `kind_twice` | has a kind twice |
-| `too_much_work` | has a kind whose sizes add up to more than 2^61, as saved or once scaled |
-| `no_order` | was saved without a memory, and the new scheduler has one |
-
-So if you may want a memory later, run with `memory: max_ticks` now, which keeps the order and
-forgets nothing. There's no checksum, so damage that leaves a valid file isn't noticed.
+**If you may want a memory later, run with `memory: max_ticks` now,** which keeps the order and
+forgets nothing. **There's no checksum,** so damage that leaves a valid file isn't noticed.
 
 **Cases are saved by name, and a case's values are saved by position.** So a file is refused once
 you rename or drop a case that it has. And if you swap the values of
@@ -175,59 +227,17 @@ fn main() {
 ```
 
 For a server that's three times as slow, use `Scale { new_ticks: 3, saved_ticks: 1 }`. Each saved
-size becomes size × `new_ticks` / `saved_ticks`, rounded up to a whole tick. Nothing else is scaled,
-so give the limit, and a comparison's jobs and turns, in the new ticks.
+size becomes exactly size × `new_ticks` / `saved_ticks`, rounded up to a whole tick. Nothing else is
+scaled, so give the limit, and a comparison's jobs and turns, in the new ticks. No scale lets in
+learning that's refused without one.
 
 **Give a scale only for the start that makes the move.** A later save is already in the new ticks,
 and doesn't record the scale, so giving it again would scale those sizes twice.
 
-Learning that's refused with no scale is refused at every scale. It's also `too_much_work` if the
-tasks that a kind would hold add up to more than 2^61 once they're scaled.
-
-## Comparing with round-robin
-```stet
-import relief/gittins { Job }
-
-fn main() {
-  jobs: List<Job<Text>> = [
-    Job { kind: "check", arrival: 0, size: 2 },
-    Job { kind: "report", arrival: 2, size: 6 },
-    Job { kind: "report", arrival: 10, size: 6 },
-    Job { kind: "report", arrival: 10, size: 6 },
-    Job { kind: "check", arrival: 11, size: 2 },
-  ]
-
-  results = gittins.compare(jobs, waiting_limit: 100, turn: 1)
-  Console.print(results.report(kind => kind))  // The mean wait is 2.0, against 3.6.
-}
-```
-
-A job's *wait* is all the time between its arrival and its end in which it isn't running, and a
-*pause* is one unbroken part of that. `results.gittins` and `results.round_robin` have them for each
-job, for each kind and overall.
-
-`compare` also takes a `memory`.
-`compare_from_saved(saved, jobs, waiting_limit, turn, memory, scale)` starts from saved learning,
-which it scales or refuses as `from_saved` does. These apply only to the Gittins side.
-`results.learned.save()` lets a live server start from a simulation.
-
-demo/main.stet simulates a relief agency's server. Build it with
-`stet build demo/main.stet -o tmp/demo`, and `tmp/demo` prints the indexes that it learned, after
-this:
-
-```text
-                       mean wait               longest pause
-kind             jobs    Gittins  round-robin        Gittins  round-robin
-stock_check    45,985        1.1         27.4             96           30
-supply_report   4,015      445.6        752.3            501           30
-all            50,000       36.8         85.6            501           30
-```
-
 ## Size and speed
-Only a scale rounds a size. A kind's table has at most two rows for each different size that it was
-built from, however large the sizes are. A memory adds an Int for each task held, however large M
-is. Ten million tasks, all of different sizes, take 0.3 s to save and under 3 s to start from, with
-a scale or without. These times are from bench/main.stet, and include learning.
+A kind's table has at most two rows for each different size, however large the sizes are. A memory
+adds an Int for each task held, however large the memory is. These mean times are from
+bench/main.stet, and include learning.
 
 | Load | Time for a turn |
 |-|-:|
@@ -237,109 +247,81 @@ a scale or without. These times are from bench/main.stet, and include learning.
 | 10 ready tasks, with about 600,000 different sizes | 450 ns |
 | 1,000,000 ready tasks, submitted before anything is learned | 1,250 ns |
 
-These are means. Averaged over a run, a `finish` that rebuilds a table takes time for each size and
-each waiting task of its own kind, however many other tasks wait or have come and gone. Those that
-wait only deepen the tree that ranks every task, by a level each time that they double. So two
-million checks that arrive in pairs take 0.3 s behind 100,000 reports, even with a memory of 1. But
-a million jobs of one kind that arrive together, all of different sizes, take about 20 s to compare.
+A `finish` that rebuilds a table takes time for each size and each waiting task of its own kind, and
+other kinds' tasks hardly add to that. So two million checks that arrive in pairs take 0.3 s behind
+100,000 reports. But a million jobs of one kind that arrive together, all of different sizes, take
+about 20 s to compare.
 
-A simulation plays every turn, so give large sizes a large `turn`. Comparing ten million jobs, at
-105 million turns for each policy, takes 12 s and 800 MB.
+Ten million tasks of different sizes take 0.3 s to save, and under 3 s to start from. Comparing ten
+million jobs, at 105 million turns for each policy, takes 12 s and 800 MB.
 
 ## What's proved
-**The scheduler**
-- `dispatch` starts the ready task with the highest index, or the longest waiter if any task has
-  passed the limit. Ties go to the task that began to wait first, and a task begins to wait again
-  after each turn. The index comes from the kind's table as it was last built, at the service that
-  the task has had. So no decision depends on how much work a task has left.
-- `dispatch` returns none only if nothing is ready, and a task that has passed the limit is never
-  overtaken by one that began to wait after it.
-- No task is lost or repeated. `submit` and `preempt` put their task at the back of the line, and
-  `dispatch` takes out just the one that runs. A task keeps its id and kind, and its service is the
-  length of its turns.
-- `finish` counts the task once, under its own kind, at its service or one tick, whichever is more.
-  A table that was built from N tasks is rebuilt from the whole histogram once N / 16 more of its
-  kind have finished. Nothing else changes a histogram or a table.
-- With a memory of M, a kind's histogram is always exactly its last M tasks, or all of them if there
-  are fewer, counting those that it started with. With no memory, no task leaves it.
-- `submit`, `dispatch`, `preempt` and `finish` always end. Each is refused exactly when it's out of
-  order or the clock went back, and then nothing changes.
-- `dispatch`, `preempt`, `index` and `histogram` never panic. Nor does `finish` until more than 2^61
-  tasks have been submitted, whatever learning the scheduler started from.
-
-**Saving and scaling.** These are proved of the steps inside `save` and `from_saved`. Writing and
-reading the JSON is only tested, and so is that those two calls pass the learning and the scale on
-unchanged.
-- What's saved is exactly the tasks held, in order if there's a memory.
-- Once it's been read, learning is refused exactly when:
-  - a size or a count is below 1, or the bins aren't in rising order of size;
-  - a kind's sizes add up to more than 2^61, either all of them as saved or those kept once scaled;
-  - or it was saved without a memory, and the new scheduler has one.
-- Checking it, scaling it and starting from it never panic.
-- The new scheduler has just the saved tasks, or the newest that its memory allows, and tables that
-  are built from all of those. Nothing is waiting or running, and its clock and ids are at 0.
-- With a scale it holds the same tasks, each at its size × `new_ticks` / `saved_ticks`, exact and
-  rounded up, and forgets them in the same order. A scale whose two numbers are equal accepts the
-  same learning as no scale, and gives the same sizes in the same order.
-- Saving is refused as too much work exactly when a kind holds more than 2^61. Refusing a kind that
-  doesn't read back is only tested.
-- So long as its JSON reads back as it was written, whatever is saved can be started from with the
-  same memory and no scale. That loses no task, invents none and keeps their order.
-
-**Indexes and tables**
-- Comparing two indexes gives the exact answer for any integers, and never overflows. Indexes can't
-  beat each other in a circle.
-- A table gives the true Gittins index of its histogram at every amount of service below the largest
-  size: some stopping point gives that ratio, and none gives a higher one. From there on it gives
-  1 / (service + 1).
-- Building a table ends without overflow for any histogram, with at most two rows for each size.
-- Adding a size to a histogram raises that size's count by one and no other, and its totals stay
-  right. It's refused, with no change, exactly when the total work would overflow.
-
-**Comparisons**
-- Under each policy, the number of jobs, the total wait and the longest pause are those of the jobs'
-  delays, overall and for each kind. The delays themselves are only tested.
-- `compare` is refused exactly when the jobs couldn't all be done by `max_ticks`.
+`stet prove` checks all of these.
+- **Choosing.** The scheduler follows every rule under "How it chooses", so no decision depends on
+  how much work a task has left. `dispatch` returns none only if nothing is ready, and a task that
+  has passed the limit is never overtaken by one that began to wait after it.
+- **Tasks.** No task is lost or repeated, and each keeps its id and kind. A histogram is exactly its
+  kind's finished tasks, counting those that it started with, or the last of them that the memory
+  allows. Only `finish` changes a histogram or a table.
+- **Calls.** `submit`, `dispatch`, `preempt` and `finish` always end, and are refused only as
+  described above. `dispatch`, `preempt`, `index` and `histogram` never panic. Nor does `finish`
+  until more than 2^61 tasks have been submitted, whatever learning the scheduler started from.
+- **Indexes.** Comparing two is exact for any integers, and they can't beat each other in a circle.
+  A table gives the true Gittins index, and building one ends without overflow, within its two rows
+  for each size. Adding a size to a histogram changes no other count, and is refused, with no
+  change, exactly when the total would overflow.
+- **Saving.** What's saved is exactly the tasks held, in order if there's a memory, and it's refused
+  as too much exactly when a kind is over the work limit. So long as the JSON reads back, a start
+  with the same memory and no scale succeeds, and holds the same tasks in the same order.
+- **Starting.** Once the JSON is read, a start never panics. It's refused exactly for a size or a
+  count below 1, counts that aren't in rising order of size, too much work or no order. Otherwise
+  the new scheduler is as described above. A scale changes the tasks' sizes by its formula, and not
+  which are held or their order, and one whose two numbers are equal changes nothing.
+- **Comparisons.** The number of jobs, the total wait and the longest pause add up from each job's
+  own, overall and for each kind. `compare` fails with `ClockOverflow` exactly when the jobs
+  couldn't all be done by `max_ticks`.
 
 The proofs about a scheduler or a comparison are checked for kinds that are Ints. Those about
 `submit`, `finish` and comparisons cover the calls that don't panic. All of them assume that Stet's
-standard library keeps its claims, and that RAM doesn't run out. The definitions to read are
-`is_next`, `is_saved_as` and `starts_from` in src/scheduler.stet, `Record` in src/record.stet,
-`Scale.size` in src/scale.stet, `is_gittins_index` in src/index_table.stet and `sums_up` in
-src/comparison.stet. The lemmas are in src/proofs/.
+standard library keeps its claims, and that RAM doesn't run out.
 
-## What's checked at run time
-These would panic, and not give a wrong answer.
-- That arguments are in range, which the proofs take as given. A time or a limit runs from 0 to
-  `max_ticks`, so a negative time isn't a `Misuse`. A memory, and each number of a scale, runs from
-  1 to `max_ticks`. A size, a turn or an index's work is at least 1, an index's finishes aren't
-  negative, and a table's service runs from 0 to 2^63 - 2.
-- The sums and lookups that are written in `submit` itself, such as the next id, and a histogram's
-  total work in `finish`. Those two can't overflow in fewer than 2^61 tasks.
-- The sums and lookups in a simulation and its totals, and that it calls the scheduler in order.
+These rules are checked at run time, and breaking one would panic and not give a wrong answer.
+- Arguments have to be in range, so a negative time or limit isn't a `Misuse`. A memory, a job's
+  size, a turn and each number of a scale run from 1 to `max_ticks`. A histogram's size or an
+  index's work is at least 1, an index's finishes aren't negative, and a table's service runs from 0
+  to 2^63 - 2.
+- The sums and lookups in `submit` itself, in a simulation and in its totals have to be in range,
+  and a simulation has to call the scheduler in order.
 
 ## What's only tested
-- Each job's delay, and so that both policies get the same jobs and turns. Delays agree with a plain
-  simulation for up to 59 jobs of 12 kinds. It goes a tick at a time for small times, and a turn at
-  a time for those up to about 2^60.
-- No simulated pause outlasts the limit by more than one turn for each other job.
-- In a simulation, making a job longer changes no job that ended before it.
-- The scheduler that a comparison returns has counted every job. A comparison's memory, saved
-  learning and scale reach the Gittins side and no other, and `compare_from_saved` refuses what it
-  should.
-- That saved JSON reads back as it was written, for numbers, cases and any text, and that it's
-  refused if it's cut short, is malformed or has a kind twice.
-- That saving is refused for a kind that doesn't read back as itself, and not for one that does.
-  `save` reads back each kind that it writes, on every call.
-- That one kind's backlog doesn't make another kind's rebuilds slow, which test/large.sh
-  times behind 100,000 reports.
-- `mean`, the text and numbers of `report`, which `Misuse`, `CannotSave` or `BadLearning` a refusal
-  gives, and that a drained line shrinks its tree. That space goes with the tasks held was only
-  measured by hand.
+`stet test --scripts` runs the tests. They cover these things, which aren't proved.
+- Each job's wait and longest pause agree with a plain simulation's, for up to 59 jobs of 12 kinds,
+  so both policies get the same jobs and turns. No pause outlasts the limit by more than one turn
+  for each other job, and making a job longer changes no job that ended before it.
+- The scheduler that a comparison returns has counted every job. A memory, saved learning and a
+  scale reach only the Gittins side, and `compare_from_saved` refuses what it should.
+- `save` and `from_saved` pass the learning and the scale on to their proved steps unchanged. The
+  JSON reads back as it was written, for numbers, cases and any text, and is refused if it's cut
+  short, is malformed or has a kind twice.
+- Saving is refused for a kind that doesn't read back as itself, which `save` checks on every call.
+- Each refusal gives the right reason, `mean` and `report` are right, and a drained line gives back
+  its space.
+- 200,000 tasks drain in the right order, a long queue isn't too slow under a memory of 1,000, and
+  one kind's backlog doesn't slow another's rebuilds. These are in large_tests/.
+- This page's examples run as shown, and seven harmful changes to the kinds' type each stop a
+  release. These are in test/readme.sh.
 
 Tests also compare tables with the definition, and every decision with a plain scheduler's, for up
-to 300 kinds, queues of 300 and clocks near 2^60. They do so with memories, restarts and scales too.
-test/large.sh also drains 200,000 tasks, and times 100,000 jobs under a memory.
-test/readme.sh runs this page's examples of saving and of a scale in a new project, and checks that
-seven harmful changes to the kinds' type each stop a release. A scale that's out of range, and one
-on ten million tasks, were only tried by hand.
+to 300 kinds, queues of 300 and clocks near 2^60. The space that a memory takes, a scale that's out
+of range and one on ten million tasks were only tried by hand.
+
+## Where the code is
+gittins.stet lists the public names, and the rest is in src/, with its lemmas in src/proofs/.
+
+| Job | Files in src/ | The definitions that its claims use |
+|-|-|-|
+| Taking turns | scheduler.stet, line.stet, tournament.stet | `is_next` |
+| Learning | record.stet, histogram.stet, index_table.stet, index.stet | `Record`, `is_gittins_index` |
+| Saving and starting | scheduler/, learning.stet, saved_tasks.stet, scale.stet | `is_saved_as`, `suits`, `starts_from`, `Scale.size` |
+| Comparing | comparison.stet, simulation.stet, policy.stet | `sums_up`, `outlast_the_clock` |
+| Ranges and failures | limits.stet, refusals.stet | `claimed_work_limit`, `claimed_task_limit` |

@@ -11,9 +11,14 @@ block() {
 }
 
 cd "$scratch"
-stet new user tool empty
-cd user
-stet add "$package" relief/gittins
+eval "$(block Scheduling sh | sed 's/DIR/"$package"/')"
+
+# These two examples have to print what the page shows.
+for heading in Scheduling Comparing; do
+  block $heading stet > src/main.stet
+  stet run > ../printed
+  test "$(cat ../printed)" = "$(block $heading text)"
+done
 
 # Each run has to start from the last one's file.
 block Saving stet > src/main.stet
